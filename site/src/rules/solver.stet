@@ -1,0 +1,97 @@
+// Solves the race exactly, by trying every line to its end.
+import ./stair { Position, Side, Step, top_step }
+
+// What "the result with best play" means. The side to move wins if it has a move after which it
+// still wins, and otherwise the other side does.
+pub spec fn best_play_winner(position: Position) -> Side {
+  decreases position.distance()
+
+  if position.winner() is some(side) { return side }
+  has_winning_move = any from in 0..=top_step {
+    position.can_move(from) and best_play_winner(position.after(from)) == position.turn
+  }
+
+  if has_winning_move { position.turn } else { position.turn.other() }
+}
+
+// `moves_left` counts both sides' moves, when the winner hurries and the loser holds out.
+pub data Outcome { winner: Side, moves_left: Int }
+
+fn Outcome.is_better(self, than: Outcome, side: Side) -> Bool {
+  if @winner != than.winner { return @winner == side }
+  if @winner == side { @moves_left < than.moves_left } else { @moves_left > than.moves_left }
+}
+
+pub type Solver { known: Map<Position, Outcome> = Map() }
+  claim every position, outcome in @known { outcome.winner == best_play_winner(position) }
+
+pub fn Solver.new() -> Solver { Solver {} }
+
+pub fn Solver.outcome(edit self, position: Position) -> Outcome {
+  claim result.winner == best_play_winner(position)
+  claim terminates
+  decreases position.distance()
+
+  if position.winner() is some(winner) { return Outcome { winner, moves_left: 0 } }
+  if @known.get(position) is some(outcome) { return outcome }
+
+  // Any real move is better than losing on the spot.
+  var best = Outcome { winner: position.turn.other(), moves_left: 0 }
+  for from in 0..=top_step {
+    if not position.can_move(from) { continue }
+    next = @outcome(position.after(from))
+    outcome = Outcome { winner: next.winner, moves_left: next.moves_left + 1 }
+    if outcome.is_better(best, position.turn) { best = outcome }
+  }
+
+  @known[position] = best
+  best
+}
+
+pub fn Solver.is_winnable(edit self, position: Position) -> Bool {
+  claim result == (best_play_winner(position) == :sleepers)
+
+  @outcome(position).winner == :sleepers
+}
+
+// The move that the page plays for either side. It wins as soon as it can. If it can't win, the
+// shadows' choice sets a trap, and the sleepwalkers' holds out longest.
+pub fn Solver.best_move(edit self, position: Position) -> Step {
+  require not position.is_over()
+  claim position.can_move(result)
+  claim best_play_winner(position.after(result)) == best_play_winner(position)
+
+  moves = position.moves()
+  winner = @outcome(position).winner
+  var best: (Step, Int)? = none
+  for from in moves {
+    if @outcome(position.after(from)).winner != winner { continue }
+    cost = @cost(position, from)
+    if best is not some((_, least)) or cost < least { best = (from, cost) }
+  }
+
+  (best else panic("some move keeps the result")).0
+}
+
+// Ranks moves that lead to the same result, with the lowest first.
+fn Solver.cost(edit self, position: Position, from: Step) -> Int {
+  next = position.after(from)
+  outcome = @outcome(next)
+  if outcome.winner == position.turn { return outcome.moves_left }
+  if position.turn == :sleepers { return -outcome.moves_left }
+
+  // No race is a hundred moves long, so its length only settles ties.
+  @percent_safe(next) * 100 - outcome.moves_left
+}
+
+// The share of the sleepwalkers' moves that keep their win.
+fn Solver.percent_safe(edit self, position: Position) -> Int {
+  moves = position.moves()
+  if moves.is_empty() { return 100 }
+  var safe = 0
+  for from in moves {
+    if @is_winnable(position.after(from)) { safe += 1 }
+  }
+
+  safe * 100 / moves.size
+}

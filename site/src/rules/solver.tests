@@ -1,0 +1,78 @@
+import ./helpers { at }
+
+test "a level race goes to whoever moves first" {
+  var solver = Solver()
+  expect solver.outcome(at("=ws = =")) == Outcome { winner: :sleepers, moves_left: 3 }
+  expect solver.outcome(at("=ws = =", turn: :shadows))
+    == Outcome { winner: :shadows, moves_left: 3 }
+}
+
+test "staying beside a shadow can throw the race away" {
+  // The shadow on step 2 needs two moves alone, and just one with company.
+  var solver = Solver()
+  position = at("=ws =w")
+  expect solver.outcome(position.after(2)) == Outcome { winner: :sleepers, moves_left: 2 }
+  expect solver.outcome(position.after(1)) == Outcome { winner: :shadows, moves_left: 1 }
+  expect solver.best_move(position) == 2
+}
+
+test "shadows that can't win leave as few safe answers as they can" {
+  var solver = Solver()
+  var position = at("=ws ~wwss = ~")
+  while not position.is_over() {
+    choice = solver.best_move(position)
+    if position.turn == :shadows {
+      for from in position.moves() {
+        expect solver.percent_safe(position.after(choice))
+          <= solver.percent_safe(position.after(from))
+      }
+    }
+
+    position = position.after(choice)
+  }
+
+  expect position.winner() == :sleepers
+}
+
+// A second version of the game, which shares no code with the first. A step that vanishes is taken
+// out of the list, and nothing is remembered.
+data Landing { is_mist: Bool, figures: [Int; 2] }
+
+fn plain_outcome(landings: [Landing], side: Int) -> (Int, Int) {
+  if landings.all(landing => landing.figures[1 - side] == 0) { return (1 - side, 0) }
+  var ends = List<(Int, Int)>()
+  for index, landing in landings {
+    if landing.figures[side] == 0 { continue }
+    crowd = landing.figures[0] + landing.figures[1]
+    var next: List<Landing> = landings
+    next[index].figures[side] -= 1
+    if index + crowd < next.size { next[index + crowd].figures[side] += 1 }
+    if landing.is_mist and crowd == 1 { _ = next.remove(index) }
+    ends.push(plain_outcome(next, 1 - side))
+  }
+
+  quickest_win = ends.filter(end => end.0 == side).map(end => end.1).min()
+  if quickest_win is some(moves) { return (side, moves + 1) }
+  (1 - side, (ends.map(end => end.1).max() else panic("there's a move")) + 1)
+}
+
+type Place = Int where 0 <= it < 4
+
+test "the solver agrees with a plain version" (places: [Place; 6], is_mist: [Bool; 4]) {
+  landings = List.filled_by(4, index => Landing {
+    is_mist: is_mist[index],
+    figures: [
+      places[..3].count(place => place == index),
+      places[3..].count(place => place == index),
+    ],
+  })
+
+  words = landings.map(landing => {
+    tread = if landing.is_mist { "~" } else { "=" }
+    "{tread}{"w".repeat(landing.figures[0])}{"s".repeat(landing.figures[1])}"
+  })
+
+  (side, moves_left) = plain_outcome(landings, 0)
+  var solver = Solver()
+  expect solver.outcome(at(words.join(" "))) == Outcome { winner: Side.all[side], moves_left }
+}
