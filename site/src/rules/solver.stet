@@ -14,8 +14,9 @@ pub spec fn best_play_winner(position: Position) -> Side {
   if has_winning_move { position.turn } else { position.turn.other() }
 }
 
-// `moves_left` counts both sides' moves, when the winner hurries and the loser holds out.
-pub data Outcome { winner: Side, moves_left: Int }
+// `moves_left` counts both sides' moves, when the winner hurries and the loser holds out. `luck` is
+// the chance of winning by random moves, against shadows that keep that chance as low as they can.
+pub data Outcome { winner: Side, moves_left: Int, luck: F64 = 0.0 }
 
 fn Outcome.is_better(self, than: Outcome, side: Side) -> Bool {
   if @winner != than.winner { return @winner == side }
@@ -32,20 +33,33 @@ pub fn Solver.outcome(edit self, position: Position) -> Outcome {
   claim terminates
   decreases position.distance()
 
-  if position.winner() is some(winner) { return Outcome { winner, moves_left: 0 } }
+  if position.winner() is some(winner) {
+    return Outcome { winner, moves_left: 0, luck: if winner == :sleepers { 1.0 } else { 0.0 } }
+  }
+
   if @known.get(position) is some(outcome) { return outcome }
 
   // Any real move is better than losing on the spot.
   var best = Outcome { winner: position.turn.other(), moves_left: 0 }
+  var chances = List<F64>()
   for from in 0..=top_step {
     if not position.can_move(from) { continue }
     next = @outcome(position.after(from))
     outcome = Outcome { winner: next.winner, moves_left: next.moves_left + 1 }
     if outcome.is_better(best, position.turn) { best = outcome }
+    chances.push(next.luck)
   }
 
+  best.luck = combined_luck(chances, position.turn)
   @known[position] = best
   best
+}
+
+fn combined_luck(chances: [F64], side: Side) -> F64 {
+  if side == :sleepers { return chances.sum() / F64(chances.size) }
+  var least = 1.0
+  for chance in chances { least = min(least, chance) }
+  least
 }
 
 pub fn Solver.is_winnable(edit self, position: Position) -> Bool {
@@ -55,7 +69,7 @@ pub fn Solver.is_winnable(edit self, position: Position) -> Bool {
 }
 
 // The move that the page plays for either side. It wins as soon as it can. If it can't win, the
-// shadows' choice sets a trap, and the sleepwalkers' holds out longest.
+// shadows' choice leaves the least to luck, and the sleepwalkers' holds out longest.
 pub fn Solver.best_move(edit self, position: Position) -> Step {
   require not position.is_over()
   claim position.can_move(result)
@@ -63,7 +77,7 @@ pub fn Solver.best_move(edit self, position: Position) -> Step {
 
   moves = position.moves()
   winner = @outcome(position).winner
-  var best: (Step, Int)? = none
+  var best: (Step, F64)? = none
   for from in moves {
     if @outcome(position.after(from)).winner != winner { continue }
     cost = @cost(position, from)
@@ -74,24 +88,8 @@ pub fn Solver.best_move(edit self, position: Position) -> Step {
 }
 
 // Ranks moves that lead to the same result, with the lowest first.
-fn Solver.cost(edit self, position: Position, from: Step) -> Int {
-  next = position.after(from)
-  outcome = @outcome(next)
-  if outcome.winner == position.turn { return outcome.moves_left }
-  if position.turn == :sleepers { return -outcome.moves_left }
-
-  // No race is a hundred moves long, so its length only settles ties.
-  @percent_safe(next) * 100 - outcome.moves_left
-}
-
-// The share of the sleepwalkers' moves that keep their win.
-fn Solver.percent_safe(edit self, position: Position) -> Int {
-  moves = position.moves()
-  if moves.is_empty() { return 100 }
-  var safe = 0
-  for from in moves {
-    if @is_winnable(position.after(from)) { safe += 1 }
-  }
-
-  safe * 100 / moves.size
+fn Solver.cost(edit self, position: Position, from: Step) -> F64 {
+  outcome = @outcome(position.after(from))
+  if outcome.winner == position.turn { return F64(outcome.moves_left) }
+  if position.turn == :sleepers { -F64(outcome.moves_left) } else { outcome.luck }
 }

@@ -1,37 +1,51 @@
 import ./helpers { at }
 
+fn Solver.result(edit self, position: Position) -> (Side, Int) {
+  outcome = @outcome(position)
+  (outcome.winner, outcome.moves_left)
+}
+
 test "a level race goes to whoever moves first" {
   var solver = Solver()
-  expect solver.outcome(at("=ws = =")) == Outcome { winner: :sleepers, moves_left: 3 }
-  expect solver.outcome(at("=ws = =", turn: :shadows))
-    == Outcome { winner: :shadows, moves_left: 3 }
+  expect solver.result(at("=ws = =")) == (:sleepers, 3)
+  expect solver.result(at("=ws = =", turn: :shadows)) == (:shadows, 3)
 }
 
 test "staying beside a shadow can throw the race away" {
   // The shadow on step 2 needs two moves alone, and just one with company.
   var solver = Solver()
   position = at("=ws =w")
-  expect solver.outcome(position.after(2)) == Outcome { winner: :sleepers, moves_left: 2 }
-  expect solver.outcome(position.after(1)) == Outcome { winner: :shadows, moves_left: 1 }
+  expect solver.result(position.after(2)) == (:sleepers, 2)
+  expect solver.result(position.after(1)) == (:shadows, 1)
   expect solver.best_move(position) == 2
+  expect solver.outcome(position).luck == 0.5
 }
 
-test "shadows that can't win leave as few safe answers as they can" {
+test "shadows that can't win leave as little to luck as they can" {
   var solver = Solver()
   var position = at("=ws ~wwss = ~")
   while not position.is_over() {
-    choice = solver.best_move(position)
+    next = position.after(solver.best_move(position))
     if position.turn == :shadows {
       for from in position.moves() {
-        expect solver.percent_safe(position.after(choice))
-          <= solver.percent_safe(position.after(from))
+        expect solver.outcome(next).luck <= solver.outcome(position.after(from)).luck
       }
     }
 
-    position = position.after(choice)
+    position = next
   }
 
   expect position.winner() == :sleepers
+}
+
+// Shadows that are losing play for a trap and not for time, so this holds only when they're
+// winning.
+test "a lost race takes as many moves as the solver says" {
+  var solver = Solver()
+  var position = at("=wwss ~w =s ~").after(3)
+  expect solver.result(position) == (:shadows, 7)
+  for _ in 0..7 { position = position.after(solver.best_move(position)) }
+  expect position.winner() == :shadows
 }
 
 // A second version of the game, which shares no code with the first. A step that vanishes is taken
@@ -74,5 +88,5 @@ test "the solver agrees with a plain version" (places: [Place; 6], is_mist: [Boo
 
   (side, moves_left) = plain_outcome(landings, 0)
   var solver = Solver()
-  expect solver.outcome(at(words.join(" "))) == Outcome { winner: Side.all[side], moves_left }
+  expect solver.result(at(words.join(" "))) == (Side.all[side], moves_left)
 }
