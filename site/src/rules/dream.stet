@@ -62,6 +62,7 @@ pub fn Dream.position(self, id: Int) -> Position {
 // The turn that led to any moment but the start.
 pub fn Dream.turn(self, id: Int) -> Turn {
   require id != start and @has(id)
+  claim start <= result.parent < id
 
   @moments[id].turn else panic("only the start has no turn")
 }
@@ -100,6 +101,9 @@ pub fn Dream.path(self, id: Int) -> List<Int> {
     @turn(result[i]).parent == (if i == 0 { start } else { result[i - 1] })
   }
 
+  claim terminates
+  decreases id
+
   if id == start { return [] }
   var path = @path(@turn(id).parent)
   path.push(id)
@@ -133,6 +137,8 @@ pub fn Dream.missed_step(self, id: Int) -> Int? {
   require @has(id)
   claim (result is none) == can_win(@position(id))
   claim if result is some(missed) { start < missed <= id and @is_true(missed, :missed) }
+  claim terminates
+  decreases id
 
   if @moments[id].is_winnable { return none }
   @missed_step(@turn(id).parent) else id

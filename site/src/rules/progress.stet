@@ -1,0 +1,158 @@
+// The player's way through one dream: where they are, and what the page has told them so far.
+import ./dream { Dream, Verdict, can_win, start }
+import ./solver { Solver }
+import ./stair { Position, Step }
+
+pub type Phase = dreaming | guessing | awake | morning
+
+pub type Progress {
+  pub readonly dream: Dream,
+  pub readonly here: Int,
+  // The page shows a verdict only if it's in here.
+  pub readonly told: Map<Int, Verdict>,
+  // How many guesses the player has made since the last jolt.
+  pub readonly guesses: Int,
+}
+  claim @dream.has(@here)
+  // All that the player is told is true. So a move is called the missed step only if it changes the
+  // result with best play.
+  claim every id, verdict in @told {
+    id != start and @dream.has(id) and @dream.is_true(id, verdict)
+  }
+
+pub fn Progress.new(take dream: Dream) -> Progress {
+  Progress { dream, here: start, told: Map(), guesses: 0 }
+}
+
+pub fn Progress.position(self) -> Position { @dream.position(@here) }
+
+pub fn Progress.path(self) -> List<Int> { @dream.path(@here) }
+
+// The missed step of this attempt, once the player has found it.
+pub fn Progress.found_step(self) -> Int? {
+  claim if result is some(id) { @told.get(id) == :missed }
+
+  missed = try @dream.missed_step(@here)
+  if @told.has(missed) { missed } else { none }
+}
+
+pub fn Progress.phase(self) -> Phase {
+  match @position().winner() {
+    none => :dreaming
+    some(:sleepers) => :morning
+    some(:shadows) => if @found_step() is none { :guessing } else { :awake }
+  }
+}
+
+// The moves that could still be the missed step, for all that the player has been told.
+pub fn Progress.suspects(self) -> List<Int> {
+  claim every id in result { id != start and @dream.has(id) }
+
+  if @phase() != :guessing { return [] }
+  @path().filter(id => not @told.has(id))
+}
+
+fn Progress.play(edit self, move: Step, edit solver: Solver) {
+  require @position().can_move(move)
+  claim @here != start and @dream.turn(@here).parent == old @here
+  claim @dream.turn(@here).move == move
+  claim keeps_branches(old @dream, @dream)
+
+  // The page keeps quiet about a slip for as long as the race goes on.
+  claim @position().is_over() or identical(@told, old @told)
+
+  @here = @dream.grow(@here, move, edit solver)
+  @guesses = 0
+  if @phase() is :morning | :awake { @tell(@path()) }
+}
+
+pub spec fn keeps_branches(before: Dream, after: Dream) -> Bool {
+  before.moments.size <= after.moments.size
+    and every id in 0..before.moments.size { after.moments[id] == before.moments[id] }
+}
+
+// A wrong guess still narrows the search, since it clears every move on one side of it.
+fn Progress.guess(edit self, id: Int) {
+  require @suspects().has(id)
+  claim identical(@dream, old @dream) and @here == old @here
+
+  cleared = match @dream.verdict(id) {
+    :held => @path().filter(other => other <= id)
+    :missed => @path()
+    :too_late => @path().filter(other => other >= id)
+  }
+
+  @guesses += 1
+  @tell(cleared)
+}
+
+fn Progress.give_up(edit self) {
+  require @phase() == :guessing
+  claim identical(@dream, old @dream) and @here == old @here
+
+  @guesses = 0
+  @tell(@path())
+}
+
+fn Progress.tell(edit self, ids: [Int]) {
+  require ids.all(id => id != start and @dream.has(id))
+  claim identical(self, Progress { ..old self, told: @told })
+
+  for id in ids { @told[id] = @dream.verdict(id) }
+}
+
+// A dream resumes only where the player already knows that it can be won. Offering more would
+// either start them from a lost race, or give a slip away.
+pub fn Progress.can_resume(self, id: Int) -> Bool {
+  claim if result { @dream.has(id) and can_win(@dream.position(id)) }
+
+  @phase() != :guessing
+    and (id == start or @told.get(id) == :held)
+    and not @dream.position(id).is_over()
+}
+
+fn Progress.resume(edit self, id: Int) {
+  require @can_resume(id)
+  claim @position() == (old @dream).position(id) and can_win(@position())
+  claim identical(self, Progress { ..old self, here: id })
+
+  @here = id
+}
+
+// How many different ways the player has lost this dream.
+pub fn Progress.jolts(self) -> Int {
+  @dream.moments.count(moment => moment.position.winner() == :shadows)
+}
+
+pub fn Progress.is_won(self) -> Bool {
+  @dream.moments.any(moment => moment.position.winner() == :sleepers)
+}
+
+// All that a player can do in a dream. A saved dream is a list of these.
+pub type Deed = play(Int) | guess(Int) | give_up | resume(Int)
+
+pub fn Progress.allows(self, deed: Deed) -> Bool {
+  match deed {
+    :play(move) => @position().can_move(move)
+    :guess(id) => @suspects().has(id)
+    :give_up => @phase() == :guessing
+    :resume(id) => @can_resume(id)
+  }
+}
+
+// Does the deed if it's allowed, and otherwise nothing.
+pub fn Progress.apply(edit self, deed: Deed, edit solver: Solver) {
+  claim keeps_branches(old @dream, @dream)
+  claim (old self).allows(deed) or identical(self, old self)
+  claim if deed is :resume(id) and (old self).allows(deed) {
+    @position() == (old @dream).position(id)
+  }
+
+  if not @allows(deed) { return }
+  match deed {
+    :play(move) => @play(Step(move), edit solver)
+    :guess(id) => @guess(id)
+    :give_up => @give_up()
+    :resume(id) => @resume(id)
+  }
+}
