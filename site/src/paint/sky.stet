@@ -1,0 +1,60 @@
+// What's behind everything: the dream's sky, the bedroom wall after a jolt, or the morning.
+import browser
+import ./brush { Color, Pen, Point, candlelight, disc, fill, glow, moonlight, scatter }
+
+pub const width = 1440.0
+pub const height = 900.0
+
+// `stars`, `window` and `sun` say how strongly each shows, so that one sky can fade into another.
+pub data Sky { high: Color, low: Color, stars: F64 = 0.0, window: F64 = 0.0, sun: F64 = 0.0 }
+
+pub const dream = Sky {
+  high: Color { r: 17.0, g: 16.0, b: 58.0 },
+  low: Color { r: 86.0, g: 52.0, b: 128.0 },
+  stars: 1.0,
+}
+
+pub fn paint(pen: Pen, sky: Sky, seconds: F64) {
+  wash = pen.create_linear_gradient(0, 0, 0, height)
+  wash.add_color_stop(0, sky.high.css())
+  wash.add_color_stop(1, sky.low.css())
+  pen.fill_style = wash
+  pen.fill_rect(0, 0, width, height)
+
+  brush.at(pen, Point {}, 1.0, sky.stars, () => stars(pen, seconds))
+  brush.at(pen, Point { x: 820.0, y: 120.0 }, 1.0, sky.stars, () => moon(pen))
+  brush.at(pen, Point {}, 1.0, 1.0 - sky.window, () => clouds(pen, seconds))
+}
+
+fn stars(pen: Pen, seconds: F64) {
+  for star in 0..150 {
+    size = scatter(star, 3.0)
+    twinkle = 0.55 + 0.35 * (seconds * (0.4 + size) + F64(star)).sin()
+    y = height * scatter(star, 2.0).pow(1.5)
+    disc(
+      pen,
+      width * scatter(star, 1.0),
+      y,
+      0.6 + 1.2 * size * size,
+      moonlight.css(opacity: twinkle),
+    )
+  }
+}
+
+fn moon(pen: Pen) {
+  glow(pen, Point {}, 190.0, moonlight, 0.2)
+  fill(pen, "M 0 -40 A 41 41 0 1 1 -36 22 A 37 37 0 0 0 0 -40 Z", "#fdf3d7")
+}
+
+fn clouds(pen: Pen, seconds: F64) {
+  span = width + 700.0
+  for cloud in 0..9 {
+    drift = span * scatter(cloud, 4.0) + seconds * (4.0 + 6.0 * scatter(cloud, 5.0))
+    center = Point {
+      x: drift - span * (drift / span).floor() - 350.0,
+      y: 420.0 + 58.0 * F64(cloud),
+    }
+
+    glow(pen, center, 340.0, Color { r: 230.0, g: 170.0, b: 230.0 }, 0.14, flatness: 5.0)
+  }
+}

@@ -1,0 +1,54 @@
+// The two canvases: the sky that fills the window, and the stair.
+import browser
+import ./game
+import ./paint/scene
+import ./paint/sky
+import ./words
+
+// The stair's canvas has this many pixels to each of the layout's, to stay sharp on a fine screen.
+const sharpness = 2
+
+pub view Backdrop() {
+  <canvas
+    class="sky"
+    width="1440"
+    height="900"
+    aria-hidden="true"
+    on.mount={await run_sky(element)}
+  ></canvas>
+}
+
+fn run_sky(canvas: HTMLCanvasElement) {
+  pen = canvas.get_context("2d") else return
+  loop {
+    now = await Window.next_frame()
+    sky.paint(pen, sky.dream, ambient_seconds(now))
+  }
+}
+
+pub view Stage() {
+  <div class="stage">
+    <canvas
+      id="stair"
+      width="1280"
+      height="1520"
+      role="img"
+      aria-label={words.describe(game.scene.position, game.scene.layout.top)}
+      on.mount={await run_stair(element)}
+    ></canvas>
+  </div>
+}
+
+fn run_stair(canvas: HTMLCanvasElement) {
+  pen = canvas.get_context("2d") else return
+  loop {
+    now = await Window.next_frame()
+    pen.set_transform(sharpness, 0, 0, sharpness, 0, 0)
+    scene.paint(pen, game.scene, ambient_seconds(now))
+  }
+}
+
+// The clock for swaying, twinkling and drifting, which stands still for those who ask for calm.
+fn ambient_seconds(now: F64) -> F64 {
+  if Window.matches_media("(prefers-reduced-motion: reduce)") { 0.0 } else { now / 1000.0 }
+}
