@@ -4,6 +4,7 @@
 
 :root {
   --radius: 10px;
+  --font-size: 15px;
   --font-heading: "Iowan Old Style", "Palatino Linotype", Palatino, Georgia, "Liberation Serif", serif;
   --linen: #fff4dc;
   --dim: #c3bde4;
@@ -53,6 +54,35 @@ h1 { font-size: 2rem; font-weight: 400; font-style: italic; letter-spacing: 0 }
 }
 
 .stage canvas { display: block; width: 100%; height: 100% }
+
+.stage:focus { outline: none }
+.landing { position: absolute; padding: 0; border-radius: 1rem; cursor: pointer; background: none }
+.landing:focus-visible { outline: 2px solid var(--candle) }
+
+.side-panels { grid-area: side; display: flex; flex-direction: column; gap: 1rem; padding-bottom: 1.5rem }
+
+.panel {
+  display: flex;
+  flex-direction: column;
+  gap: 0.7rem;
+  padding: 1.1rem 1.25rem;
+  border: 1px solid rgb(205 195 255 / 0.16);
+  border-radius: 1rem;
+  background: rgb(13 10 40 / 0.72);
+}
+
+.panel p { margin: 0; line-height: 1.5 }
+.story h2 { margin: 0; font-size: 1.55rem; font-weight: 400; line-height: 1.15 }
+
+.eyebrow {
+  color: var(--candle);
+  font: 600 0.72rem/1.4 var(--font-sans);
+  letter-spacing: 0.12em;
+  text-transform: uppercase;
+}
+
+.rules { display: grid; gap: 0.35rem; margin: 0; padding-inline-start: 1.1rem; color: var(--dim) }
+.rules b { color: var(--linen); font-weight: 600 }
 
 @media (max-width: 56rem) {
   main {

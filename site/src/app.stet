@@ -1,14 +1,24 @@
 import ./game
 import ./rules/nights
+import ./rules/stair { Step }
 import ./stage { Backdrop, Stage }
+import ./story { Story }
 
 view Page() {
-  <main class="dark">
+  <main class="dark" on.keydown={press(event)}>
     <Backdrop/>
     <header>
       <h1>"The Step That Woke You"</h1>
       <p class="night">"Night {game.night} · {nights.title(game.night)}"</p>
     </header>
     <Stage/>
+    <div class="side-panels"><Story/></div>
   </main>
+}
+
+// A step's number moves from that step.
+fn press(event: KeyEvent) {
+  if event.ctrl or event.meta or event.alt or event.repeat { return }
+  number = event.key.to_int() else return
+  if Step.of(number) is some(from) { game.move(from) }
 }

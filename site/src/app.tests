@@ -1,11 +1,42 @@
-import test_tabs { css, open_tab }
+import test_tabs { css, wait }
+import ./helpers { headline, open_game, play, settle, stair }
 
 with test_tabs
 
+const after_one_move = "Step 4, stone: 1 sleepwalker and 1 shadow. Step 3, mist: 1 sleepwalker. "
+  + "Step 2, stone: 1 shadow. Step 1, mist: 1 shadow. The bed: 1 sleepwalker."
+
 test "the page opens on the first night's stair" {
-  tab = open_tab("/")
+  tab = open_game()
   expect tab.is_visible("Night 1 · The Short Way Down")
-  expect tab.name_of(css("#stair"))
+  expect stair(tab)
     == "Step 4, stone: 2 sleepwalkers and 2 shadows. Step 3, mist: 1 sleepwalker. "
       + "Step 2, stone: 1 shadow. Step 1, mist: empty. The bed: empty."
+  expect tab.count(css(".landing")) == 2
+}
+
+test "a click on a step moves from it, and the shadows answer" {
+  tab = open_game()
+  tab.click("Move from step 4 to the bed")
+  settle()
+  expect stair(tab) == after_one_move
+  expect tab.is_visible("You go from step 4 to the bed. A shadow goes from step 4 to step 1.")
+}
+
+test "keys do nothing during a move, or for a step with no sleepwalker" {
+  tab = open_game()
+  play(tab, [2, 0, 9])
+  tab.press("4")
+  tab.press("3")
+  wait(1s)
+  tab.press("4")
+  settle()
+  expect stair(tab) == after_one_move
+}
+
+test "the winning line ends in the morning" {
+  tab = open_game()
+  play(tab, [4, 4, 2, 3, 1, 1])
+  expect headline(tab) == "You sleep till morning."
+  expect tab.count(css(".landing")) == 0
 }

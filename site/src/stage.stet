@@ -3,6 +3,7 @@ import browser
 import ./game
 import ./paint/scene
 import ./paint/sky
+import ./rules/stair { Step }
 import ./words
 
 // The stair's canvas has this many pixels to each of the layout's, to stay sharp on a fine screen.
@@ -27,7 +28,7 @@ fn run_sky(canvas: HTMLCanvasElement) {
 }
 
 pub view Stage() {
-  <div class="stage">
+  <div class="stage" tabindex="-1">
     <canvas
       id="stair"
       width="1280"
@@ -36,7 +37,27 @@ pub view Stage() {
       aria-label={words.describe(game.scene.position, game.scene.layout.top)}
       on.mount={await run_stair(element)}
     ></canvas>
+    for from in game.choices { <Landing from={from}/> }
   </div>
+}
+
+// An unseen button that lies over a step and its figures.
+view Landing(from: Step) {
+  live area = game.plan.area(from)
+
+  <button
+    class="landing plain"
+    aria-label="Move {words.move(game.position, from)}"
+    style.left="{@area.left}%"
+    style.top="{@area.top}%"
+    style.width="{@area.width}%"
+    style.height="{@area.height}%"
+    on.pointerenter={game.point_at(from)}
+    on.pointerleave={game.point_at(none)}
+    on.focus={game.point_at(from)}
+    on.blur={game.point_at(none)}
+    on.click={game.move(from)}
+  ></button>
 }
 
 fn run_stair(canvas: HTMLCanvasElement) {

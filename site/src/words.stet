@@ -1,5 +1,5 @@
 // How the page puts positions and moves into words.
-import ./rules/stair { Position, bed }
+import ./rules/stair { Position, Step, bed }
 
 // The whole picture, for someone who can't see it.
 pub fn describe(position: Position, top: Int) -> Text {
@@ -29,4 +29,23 @@ fn company(position: Position, step: Int) -> Text {
 
   if shadows > 0 { groups.push(shadows.with_noun("shadow", "shadows")) }
   if groups.is_empty() { "empty" } else { groups.join(" and ") }
+}
+
+// Such as "from step 4 to the bed".
+pub fn move(position: Position, from: Step) -> Text {
+  to = position.destination(from)
+  if to == bed { "from step {from} to the bed" } else { "from step {from} to step {to}" }
+}
+
+// Such as "A shadow goes from step 3 to step 2, and step 3 vanishes."
+pub fn tell(position: Position, from: Step) -> Text {
+  who = if position.turn == :sleepers { "You go" } else { "A shadow goes" }
+  ending = if position.vanishes_behind(from) { ", and step {from} vanishes" } else { "" }
+  "{who} {move(position, from)}{ending}."
+}
+
+// The player's move, and the shadows' answer if there was one.
+pub fn tell_turn(position: Position, from: Step, reply: Step?) -> Text {
+  answer = reply else return tell(position, from)
+  "{tell(position, from)} {tell(position.after(from), answer)}"
 }

@@ -6,7 +6,7 @@ pub const width = 640.0
 pub const height = 760.0
 
 // Half of a step's width, before it's scaled.
-pub const reach = 140.0
+const reach = 140.0
 
 // `top` is the highest step of this dream's stair.
 pub data Layout { top: Int }
@@ -26,6 +26,21 @@ pub fn Layout.center(self, step: Int) -> Point {
   if step == bed { return Point { x: 400.0, y: 672.0 } }
   share = F64(step) / F64(@top)
   Point { x: 408.0 - 172.0 * share.pow(1.35), y: 636.0 - F64(step) * @drop() }
+}
+
+// A part of the picture, in percent.
+pub data Area { left: F64, top: F64, width: F64, height: F64 }
+
+// What a step and its figures cover. The areas of neighboring steps touch, and don't overlap.
+pub fn Layout.area(self, step: Int) -> Area {
+  half = reach * @scale()
+  bottom = @center(step).y + 30.0 * @scale()
+  Area {
+    left: (@center(step).x - half) / width * 100.0,
+    top: (bottom - @drop()) / height * 100.0,
+    width: half * 2.0 / width * 100.0,
+    height: @drop() / height * 100.0,
+  }
 }
 
 // Each side fills a landing from the middle outward, so that nobody has to shuffle along.

@@ -1,12 +1,23 @@
 // The picture of the stair.
 import browser
-import ../rules/stair { Position, Side, bed }
+import ../rules/stair { Position, Side, Step, bed }
 import ./brush { Pen, Point }
 import ./figures
 import ./layout { Layout }
+import ./route { Arrow }
 import ./steps
 
-pub data Scene { layout: Layout, position: Position }
+// What's happening to the position. Each `share` runs from 0 to 1.
+pub type Motion = still | walking(from: Step, share: F64)
+
+pub data Scene {
+  layout: Layout,
+  position: Position,
+  motion: Motion = :still,
+  // The steps that the player is invited to move from.
+  choices: List<Step> = [],
+  arrow: Arrow? = none,
+}
 
 pub fn paint(pen: Pen, scene: Scene, seconds: F64) {
   pen.clear_rect(0, 0, layout.width, layout.height)
@@ -20,22 +31,41 @@ pub fn paint(pen: Pen, scene: Scene, seconds: F64) {
     position = scene.position
     steps.bedstead(pen, position.sleepers.count_on(bed), position.shadows.count_on(bed), seconds)
   })
+
+  if scene.arrow is some(arrow) { route.paint_arrow(pen, scene.layout, scene.position, arrow) }
+  if scene.motion is :walking(from, share) {
+    route.paint_walker(pen, scene.layout, scene.position, from, share, seconds)
+  }
 }
 
-fn paint_step(pen: Pen, scene: Scene, step: Int, seconds: F64) {
+fn paint_step(pen: Pen, scene: Scene, step: Step, seconds: F64) {
+  is_choice = scene.choices.has(step)
   brush.at(pen, scene.layout.center(step), scene.layout.scale(), 1.0, () => {
+    if is_choice {
+      steps.invitation(pen, if scene.arrow?.from == step { 1.0 } else { 0.5 })
+    }
+
     match scene.position.treads[step] {
       :stone => steps.stone(pen, step)
-      :mist => steps.mist(pen, step, seconds, 0.0)
+      :mist => steps.mist(pen, step, seconds, parting(scene, step))
       :gone => steps.gap(pen)
     }
 
     steps.number(pen, step)
+    if is_choice { steps.label(pen, "↓ {scene.position.crowd(step)}") }
   })
 }
 
-fn paint_figures(pen: Pen, scene: Scene, step: Int, side: Side, seconds: F64) {
-  for rank in 0..scene.position.trio(side).count_on(step) {
+// How far a step of mist has blown away.
+fn parting(scene: Scene, step: Step) -> F64 {
+  :walking(from, share) = scene.motion else return 0.0
+  if from == step and scene.position.vanishes_behind(from) { share } else { 0.0 }
+}
+
+fn paint_figures(pen: Pen, scene: Scene, step: Step, side: Side, seconds: F64) {
+  is_leaving = scene.motion is :walking(from, _) and from == step and side == scene.position.turn
+  standing = scene.position.trio(side).count_on(step) - (if is_leaving { 1 } else { 0 })
+  for rank in 0..standing {
     brush.at(pen, scene.layout.place(step, side, rank), scene.layout.scale(), 1.0, () => {
       figures.paint(pen, side, seconds + F64(step) * 1.7 + F64(rank) * 2.9)
     })

@@ -55,6 +55,12 @@ pub fn invitation(pen: Pen, strength: F64) {
   glow(pen, Point {}, 200.0, candlelight, 0.5 * strength, flatness: 3.6)
 }
 
+// A tag on the front of a step.
+pub fn label(pen: Pen, text: Str) {
+  stroke(pen, "M -20 22 H 8", "#ffd68c", 21.0)
+  brush.write(pen, text, -6.0, 22.5, 14, "#33203c")
+}
+
 pub fn number(pen: Pen, step: Int) {
   brush.write(pen, "{step}", -160.0, 12.0, 17, "rgb(235 230 255 / 0.85)")
 }

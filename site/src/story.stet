@@ -1,0 +1,38 @@
+// The card beside the stair, which says what's happening and what can be done next.
+import ./game
+import ./rules/dream { start }
+import ./words
+
+pub view Story() {
+  <section class="story panel" aria-label="The story" aria-live="polite">
+    match game.progress.phase() {
+      :dreaming => <Dreaming/>
+      :guessing | :awake => <h2>"You jolt awake."</h2>
+      :morning => <h2>"You sleep till morning."</h2>
+    }
+  </section>
+}
+
+view Dreaming() {
+  live progress = game.progress
+
+  <p class="eyebrow">"Dreaming · move {@progress.path().size + 1}"</p>
+  <h2>"Get your sleepwalkers to bed first."</h2>
+  if @progress.here == start {
+    <p>"This race can be won. Choose a glowing step."</p>
+  } else {
+    turn = @progress.dream.turn(@progress.here)
+    <p>{words.tell_turn(@progress.dream.position(turn.parent), turn.move, turn.reply)}</p>
+  }
+  <ul class="rules">
+    <li>
+      "A figure goes down "
+      <b>"one step for each figure on its landing"</b>
+      ", itself and the shadows included."
+    </li>
+    <li>
+      <b>"Mist vanishes"</b> " when its last figure leaves, and nobody counts that step again."
+    </li>
+    <li>"The shadows never miss a chance, and " <b>"nothing will tell you when you slip."</b></li>
+  </ul>
+}
