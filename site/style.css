@@ -84,6 +84,30 @@ h1 { font-size: 2rem; font-weight: 400; font-style: italic; letter-spacing: 0 }
 .rules { display: grid; gap: 0.35rem; margin: 0; padding-inline-start: 1.1rem; color: var(--dim) }
 .rules b { color: var(--linen); font-weight: 600 }
 
+/* The jolt is one shake and one soft flash. */
+@media (prefers-reduced-motion: no-preference) {
+  .jolted :is(.stage, .side-panels, h1) { animation: shake 0.55s ease-out }
+
+  .jolted::after {
+    content: "";
+    position: fixed;
+    inset: 0;
+    background: #dfeaff;
+    opacity: 0;
+    pointer-events: none;
+    animation: flash 0.65s ease-out;
+  }
+}
+
+@keyframes shake {
+  0% { translate: 0 26px }
+  20% { translate: -5px -15px }
+  42% { translate: 4px 8px }
+  66% { translate: -2px -3px }
+}
+
+@keyframes flash { from { opacity: 0.55 } }
+
 @media (max-width: 56rem) {
   main {
     grid-template: "header" auto "stage" auto "side" 1fr / minmax(0, 1fr);

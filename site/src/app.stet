@@ -3,9 +3,10 @@ import ./rules/nights
 import ./rules/stair { Step }
 import ./stage { Backdrop, Stage }
 import ./story { Story }
+import ./theater
 
 view Page() {
-  <main class="dark" on.keydown={press(event)}>
+  <main class="dark" class.jolted={theater.jolt.running} on.keydown={press(event)}>
     <Backdrop/>
     <header>
       <h1>"The Step That Woke You"</h1>

@@ -1,4 +1,4 @@
-import test_tabs { css, wait }
+import test_tabs { becomes_true, css, wait }
 import ./helpers { headline, open_game, play, settle, stair }
 
 with test_tabs
@@ -39,4 +39,17 @@ test "the winning line ends in the morning" {
   play(tab, [4, 4, 2, 3, 1, 1])
   expect headline(tab) == "You sleep till morning."
   expect tab.count(css(".landing")) == 0
+}
+
+test "a loss ends with a jolt, and the sky gives way to the bedroom wall" {
+  tab = open_game()
+  play(tab, [4, 4, 3, 2])
+  dream_sky = tab.color_at(css(".sky"), 20.0, 780.0)
+  expect dream_sky.r > dream_sky.g
+  tab.press("2")
+  expect becomes_true(20s, () => tab.count(css(".jolted")) == 1)
+  expect headline(tab) == "You jolt awake."
+  settle()
+  wall = tab.color_at(css(".sky"), 20.0, 780.0)
+  expect wall.r < wall.g and tab.count(css(".jolted")) == 0
 }

@@ -3,6 +3,7 @@ import ./paint/brush
 import ./paint/layout { Layout }
 import ./paint/route { Arrow }
 import ./paint/scene { Scene }
+import ./paint/sky
 import ./rules/dream { start }
 import ./rules/nights { Night }
 import ./rules/progress { Progress }
@@ -30,6 +31,12 @@ pub live scene = Scene {
   arrow: arrow(),
 }
 
+pub live weather = match @progress.phase() {
+  :dreaming => sky.dream
+  :guessing | :awake => sky.bedroom
+  :morning => sky.morning
+}
+
 fn arrow() -> Arrow? {
   from = try @pointed
   if @choices.has(from) { Arrow { from, color: brush.candlelight } } else { none }
@@ -53,6 +60,7 @@ pub action move(from: Step) {
   var next = @progress
   next.apply(:play(from), edit @solver)
   await theater.play_turn(before, from, next.dream.turn(next.here).reply)
+  if next.position().winner() == :shadows { await theater.collapse(next.position()) }
   @progress = next
   theater.clear()
 }

@@ -8,7 +8,7 @@ pub fn open_game() -> BrowserTab {
   tab
 }
 
-pub fn settle() { wait(8s) }
+pub fn settle() { wait(10s) }
 
 // Makes each move by its key, and waits for the answer.
 pub fn play(tab: BrowserTab, moves: [Int]) {

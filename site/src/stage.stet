@@ -4,6 +4,7 @@ import ./game
 import ./paint/scene
 import ./paint/sky
 import ./rules/stair { Step }
+import ./theater
 import ./words
 
 // The stair's canvas has this many pixels to each of the layout's, to stay sharp on a fine screen.
@@ -21,9 +22,15 @@ pub view Backdrop() {
 
 fn run_sky(canvas: HTMLCanvasElement) {
   pen = canvas.get_context("2d") else return
+  var shown = game.weather, last_frame = 0.0
   loop {
     now = await Window.next_frame()
-    sky.paint(pen, sky.dream, ambient_seconds(now))
+
+    // Waking is sudden, and every other change of sky is slow.
+    fade_ms = if theater.jolt.running { 40.0 } else { 700.0 }
+    shown = shown.toward(game.weather, min((now - last_frame) / fade_ms, 1.0))
+    last_frame = now
+    sky.paint(pen, shown, ambient_seconds(now))
   }
 }
 
@@ -71,5 +78,5 @@ fn run_stair(canvas: HTMLCanvasElement) {
 
 // The clock for swaying, twinkling and drifting, which stands still for those who ask for calm.
 fn ambient_seconds(now: F64) -> F64 {
-  if Window.matches_media("(prefers-reduced-motion: reduce)") { 0.0 } else { now / 1000.0 }
+  if theater.wants_calm() { 0.0 } else { now / 1000.0 }
 }

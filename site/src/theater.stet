@@ -4,6 +4,7 @@ import ./paint/scene { Motion }
 import ./rules/stair { Position, Step }
 
 const hop_ms = 270.0
+const collapse_ms = 1300.0
 const breath = 220ms
 
 pub data Frame { position: Position, motion: Motion }
@@ -21,14 +22,32 @@ pub fn play_turn(position: Position, move: Step, reply: Step?) {
 }
 
 fn walk(position: Position, from: Step) {
-  hops = route.footfalls(position, from).size
-  length = 150.0 + hop_ms * F64(hops)
+  length = 150.0 + hop_ms * F64(route.footfalls(position, from).size)
+  await run(position, :walking(from, 0.0), length)
+  @playing = Frame { position: position.after(from), motion: :still }
+}
+
+// The stair falls away under the sleepwalkers who are still on it.
+pub fn collapse(position: Position) {
+  await sleep(breath)
+  if not wants_calm() { await run(position, :falling(0.0), collapse_ms) }
+  jolt()
+}
+
+// While this runs, the page shakes.
+pub action jolt() {
+  restart if running
+
+  await sleep(700ms)
+}
+
+pub fn wants_calm() -> Bool { Window.matches_media("(prefers-reduced-motion: reduce)") }
+
+fn run(position: Position, motion: Motion, length_ms: F64) {
   began = await Window.next_frame()
   var share = 0.0
   while share < 1.0 {
-    @playing = Frame { position, motion: :walking(from, share) }
-    share = (await Window.next_frame() - began) / length
+    @playing = Frame { position, motion: motion.at(share) }
+    share = (await Window.next_frame() - began) / length_ms
   }
-
-  @playing = Frame { position: position.after(from), motion: :still }
 }

@@ -26,6 +26,7 @@ pub fn scatter(index: Int, salt: F64) -> F64 {
 
 // Paints with the origin moved to a point, and then puts the pen back as it was.
 pub fn at(pen: Pen, point: Point, scale: F64, opacity: F64, paint: fn()) {
+  if opacity < 0.005 { return }
   pen.save()
   pen.translate(point.x, point.y)
   pen.scale(scale, scale)

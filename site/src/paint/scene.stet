@@ -8,7 +8,15 @@ import ./route { Arrow }
 import ./steps
 
 // What's happening to the position. Each `share` runs from 0 to 1.
-pub type Motion = still | walking(from: Step, share: F64)
+pub type Motion = still | walking(from: Step, share: F64) | falling(share: F64)
+
+pub fn Motion.at(self, share: F64) -> Motion {
+  match self {
+    :still => :still
+    :walking(from, _) => :walking(from, share)
+    :falling(_) => :falling(share)
+  }
+}
 
 pub data Scene {
   layout: Layout,
@@ -21,10 +29,19 @@ pub data Scene {
 
 pub fn paint(pen: Pen, scene: Scene, seconds: F64) {
   pen.clear_rect(0, 0, layout.width, layout.height)
-  steps.banister(pen, scene.layout, seconds)
+  collapse = if scene.motion is :falling(share) { share } else { 0.0 }
+  brush.at(
+    pen,
+    Point {},
+    1.0,
+    1.0 - collapse * 4.0,
+    () => steps.banister(pen, scene.layout, seconds),
+  )
   for step in reverse 1..=scene.layout.top {
-    paint_step(pen, scene, step, seconds)
-    for side in Side.all { paint_figures(pen, scene, step, side, seconds) }
+    tumble(pen, scene.layout, step, collapse, () => {
+      paint_step(pen, scene, step, seconds)
+      for side in Side.all { paint_figures(pen, scene, step, side, seconds) }
+    })
   }
 
   brush.at(pen, scene.layout.center(bed), 1.0, 1.0, () => {
@@ -36,6 +53,17 @@ pub fn paint(pen: Pen, scene: Scene, seconds: F64) {
   if scene.motion is :walking(from, share) {
     route.paint_walker(pen, scene.layout, scene.position, from, share, seconds)
   }
+}
+
+// When the race is lost, the stair gives way from the bottom up.
+fn tumble(pen: Pen, plan: Layout, step: Int, collapse: F64, paint_it: fn()) {
+  fall = max(collapse * 1.5 - 0.5 * F64(step) / F64(plan.top), 0.0).pow(2.5)
+  center = plan.center(step)
+  brush.at(pen, center + Point { y: 420.0 * fall }, 1.0, 1.0 - fall, () => {
+    pen.rotate(fall * (if step % 2 == 0 { 0.7 } else { -0.5 }))
+    pen.translate(-center.x, -center.y)
+    paint_it()
+  })
 }
 
 fn paint_step(pen: Pen, scene: Scene, step: Step, seconds: F64) {

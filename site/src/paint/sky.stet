@@ -14,6 +14,28 @@ pub const dream = Sky {
   stars: 1.0,
 }
 
+pub const bedroom = Sky {
+  high: Color { r: 20.0, g: 30.0, b: 44.0 },
+  low: Color { r: 44.0, g: 60.0, b: 78.0 },
+  window: 1.0,
+}
+
+pub const morning = Sky {
+  high: Color { r: 58.0, g: 84.0, b: 156.0 },
+  low: Color { r: 250.0, g: 168.0, b: 128.0 },
+  sun: 1.0,
+}
+
+pub fn Sky.toward(self, goal: Sky, share: F64) -> Sky {
+  Sky {
+    high: @high + (goal.high - @high) * share,
+    low: @low + (goal.low - @low) * share,
+    stars: @stars + (goal.stars - @stars) * share,
+    window: @window + (goal.window - @window) * share,
+    sun: @sun + (goal.sun - @sun) * share,
+  }
+}
+
 pub fn paint(pen: Pen, sky: Sky, seconds: F64) {
   wash = pen.create_linear_gradient(0, 0, 0, height)
   wash.add_color_stop(0, sky.high.css())
@@ -23,6 +45,8 @@ pub fn paint(pen: Pen, sky: Sky, seconds: F64) {
 
   brush.at(pen, Point {}, 1.0, sky.stars, () => stars(pen, seconds))
   brush.at(pen, Point { x: 820.0, y: 120.0 }, 1.0, sky.stars, () => moon(pen))
+  brush.at(pen, Point { x: 560.0, y: 90.0 }, 1.0, sky.window, () => window_light(pen, seconds))
+  brush.at(pen, Point { x: 800.0, y: 980.0 - 420.0 * sky.sun }, 1.0, sky.sun, () => sun(pen))
   brush.at(pen, Point {}, 1.0, 1.0 - sky.window, () => clouds(pen, seconds))
 }
 
@@ -44,6 +68,20 @@ fn stars(pen: Pen, seconds: F64) {
 fn moon(pen: Pen) {
   glow(pen, Point {}, 190.0, moonlight, 0.2)
   fill(pen, "M 0 -40 A 41 41 0 1 1 -36 22 A 37 37 0 0 0 0 -40 Z", "#fdf3d7")
+}
+
+fn sun(pen: Pen) {
+  glow(pen, Point {}, 620.0, candlelight, 0.6)
+  glow(pen, Point {}, 130.0, Color { r: 255.0, g: 250.0, b: 230.0 }, 0.9)
+  disc(pen, 0.0, 0.0, 52.0, "#fff8e2")
+}
+
+// The light of a street lamp, which falls through the panes and onto the wall.
+fn window_light(pen: Pen, seconds: F64) {
+  pen.transform(1, 0.22, -0.16, 1, 0, 0)
+  glow(pen, Point { x: 150.0, y: 200.0 }, 420.0, moonlight, 0.1)
+  pen.fill_style = moonlight.css(opacity: 0.075 + 0.01 * (seconds * 0.6).sin())
+  for pane in 0..6 { pen.fill_rect(160 * (pane % 2), 140 * (pane / 2), 146, 126) }
 }
 
 fn clouds(pen: Pen, seconds: F64) {

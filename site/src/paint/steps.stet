@@ -95,7 +95,7 @@ pub fn bedstead(pen: Pen, sleepers: Int, shadows: Int, seconds: F64) {
     pillow = layout.bed_place(:sleepers, rank)
     oval(pen, pillow.x, pillow.y - 3.0, 31.0, 13.0, "#fffaf0")
     if rank < sleepers {
-      brush.at(pen, pillow + Point { y: -4.0 }, 1.5, 1.0, () => figures.head(pen, seconds))
+      brush.at(pen, pillow + Point { y: -8.0 }, 1.5, 1.0, () => figures.head(pen, seconds))
     }
 
     lair = layout.bed_place(:shadows, rank) + Point { y: -3.0 }
