@@ -9,6 +9,9 @@
   --linen: #fff4dc;
   --dim: #c3bde4;
   --candle: #ffd68c;
+  --held: #8fe3c0;
+  --missed: #ff7078;
+  --too-late: #9aa3bd;
   color-scheme: dark;
   background: #11103a;
 }
@@ -72,7 +75,9 @@ h1 { font-size: 2rem; font-weight: 400; font-style: italic; letter-spacing: 0 }
 }
 
 .panel p { margin: 0; line-height: 1.5 }
-.story h2 { margin: 0; font-size: 1.55rem; font-weight: 400; line-height: 1.15 }
+.story:focus { outline: none }
+.story h2 { margin: 0; font: 400 1.6rem/1.15 var(--font-heading) }
+.aside { color: var(--dim) }
 
 .eyebrow {
   color: var(--candle);
@@ -107,6 +112,34 @@ h1 { font-size: 2rem; font-weight: 400; font-style: italic; letter-spacing: 0 }
 }
 
 @keyframes flash { from { opacity: 0.55 } }
+
+/* A move takes its color from what the player has been told of it, and from nothing else. */
+[data-verdict="held"] { --verdict: var(--held) }
+[data-verdict="missed"] { --verdict: var(--missed) }
+[data-verdict="too_late"] { --verdict: var(--too-late) }
+
+.moves { display: grid; grid-template-columns: repeat(5, 1fr); gap: 0.4rem }
+
+.moves button {
+  display: grid;
+  gap: 0;
+  justify-content: center;
+  justify-items: center;
+  padding: 0.35rem 0;
+  border: 1px solid rgb(205 195 255 / 0.3);
+  border-radius: var(--radius);
+  color: var(--verdict, var(--linen));
+  white-space: nowrap;
+}
+
+.moves button[data-verdict] { border-style: dashed }
+.moves button[aria-pressed="true"] { border-color: var(--candle); background: rgb(255 214 140 / 0.18) }
+.moves small { color: inherit }
+
+.reading { min-height: 3em }
+.reading b { font-weight: 600 }
+.reading .held { color: var(--held) }
+.reading .too_late { color: #c9d1ea }
 
 @media (max-width: 56rem) {
   main {

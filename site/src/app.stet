@@ -17,9 +17,15 @@ view Page() {
   </main>
 }
 
-// A step's number moves from that step.
+// A step's number moves from that step, and the arrows look back through the moves.
 fn press(event: KeyEvent) {
-  if event.ctrl or event.meta or event.alt or event.repeat { return }
-  number = event.key.to_int() else return
-  if Step.of(number) is some(from) { game.move(from) }
+  if event.ctrl or event.meta or event.alt { return }
+  match event.key {
+    "ArrowLeft" => game.recall_neighbor(-1)
+    "ArrowRight" => game.recall_neighbor(1)
+    else => {
+      number = event.key.to_int() else return
+      if not event.repeat and Step.of(number) is some(from) { game.move(from) }
+    }
+  }
 }

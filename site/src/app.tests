@@ -48,7 +48,7 @@ test "a loss ends with a jolt, and the sky gives way to the bedroom wall" {
   expect dream_sky.r > dream_sky.g
   tab.press("2")
   expect becomes_true(20s, () => tab.count(css(".jolted")) == 1)
-  expect headline(tab) == "You jolt awake."
+  expect headline(tab) == "Which step woke you?"
   settle()
   wall = tab.color_at(css(".sky"), 20.0, 780.0)
   expect wall.r < wall.g and tab.count(css(".jolted")) == 0

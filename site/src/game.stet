@@ -6,38 +6,54 @@ import ./paint/scene { Scene }
 import ./paint/sky
 import ./rules/dream { start }
 import ./rules/nights { Night }
-import ./rules/progress { Progress }
+import ./rules/progress { Deed, Progress }
 import ./rules/solver { Solver }
 import ./rules/stair { Position, Step }
 import ./theater
 
+// What the stair and the story are showing: the race as it stands, or one of the moves so far.
+pub type Subject = present | memory(id: Int)
+
 pub var night: Night = 1
 pub var progress = first_progress()
+pub var subject = Subject.present
 var solver = Solver()
 
 // The step that the pointer or the focus is on.
 var pointed: Step? = none
 
 pub live is_busy = move.running
+pub live phase = @progress.phase()
 pub live plan = Layout.of(@progress.dream.position(start))
-pub live position = theater.playing?.position else @progress.position()
-pub live choices: List<Step> = if @is_busy { [] } else { @position.moves() }
 
-pub live scene = Scene {
-  layout: @plan,
-  position: @position,
-  motion: theater.playing?.motion else :still,
-  choices: @choices,
-  arrow: arrow(),
+pub live position = match @subject {
+  :present => @progress.position()
+  :memory(id) => @progress.dream.before(id)
 }
 
-pub live weather = match @progress.phase() {
+pub live choices: List<Step> = if @is_busy or @subject is :memory(_) {
+  []
+} else {
+  @position.moves()
+}
+
+pub live scene = match theater.playing {
+  some(frame) => Scene { layout: @plan, position: frame.position, motion: frame.motion }
+  none => Scene { layout: @plan, position: @position, choices: @choices, arrow: arrow() }
+}
+
+pub live weather = match @phase {
   :dreaming => sky.dream
   :guessing | :awake => sky.bedroom
   :morning => sky.morning
 }
 
 fn arrow() -> Arrow? {
+  if @subject is :memory(id) {
+    color = if @progress.told.get(id) == :missed { brush.alarm } else { brush.candlelight }
+    return Arrow { from: @progress.dream.turn(id).move, color }
+  }
+
   from = try @pointed
   if @choices.has(from) { Arrow { from, color: brush.candlelight } } else { none }
 }
@@ -55,12 +71,44 @@ pub action move(from: Step) {
   skip if running
 
   before = @progress.position()
-  if not before.can_move(from) { return }
+  if @subject != :present or not before.can_move(from) { return }
   @pointed = none
-  var next = @progress
-  next.apply(:play(from), edit @solver)
+  next = after(:play(from))
   await theater.play_turn(before, from, next.dream.turn(next.here).reply)
   if next.position().winner() == :shadows { await theater.collapse(next.position()) }
-  @progress = next
+  show(next)
+}
+
+fn after(deed: Deed) -> Progress {
+  var next = @progress
+  next.apply(deed, edit @solver)
+  next
+}
+
+// Shows some progress, at the point where the player has something to do next.
+fn show(take progress: Progress) {
+  open_question = progress.found_step() else progress.suspects().first()
+  @subject = match open_question {
+    some(id) if progress.position().is_over() => :memory(id)
+    else => :present
+  }
+
+  @progress = progress
   theater.clear()
 }
+
+pub fn recall(id: Int) {
+  if not @is_busy { @subject = :memory(id) }
+}
+
+// Recalls an earlier or a later move of this attempt.
+pub fn recall_neighbor(offset: Int) {
+  :memory(id) = @subject else return
+  path = @progress.path()
+  index = path.find(id) else return
+  if path.get(index + offset) is some(neighbor) { recall(neighbor) }
+}
+
+pub fn guess(id: Int) { @progress = after(:guess(id)) }
+
+pub fn give_up() { show(after(:give_up)) }

@@ -21,3 +21,20 @@ pub fn play(tab: BrowserTab, moves: [Int]) {
 pub fn stair(tab: BrowserTab) -> Text { tab.name_of(css("#stair")) }
 
 pub fn headline(tab: BrowserTab) -> Text { tab.texts(css(".story h2")).join(" ") }
+
+// Loses the first night, by a slip on the third of five moves.
+pub fn lose() -> BrowserTab {
+  tab = open_game()
+  play(tab, [4, 4, 3, 2, 2])
+  tab
+}
+
+// Looks at one move of the lost attempt, and says that it was the missed step.
+pub fn guess(tab: BrowserTab, number: Int) {
+  tab.click(css(".moves button:nth-of-type({number})"))
+  tab.click("It was move {number}")
+}
+
+// The first night's stair just before that slip.
+pub const before_the_slip = "Step 4, stone: 1 shadow. Step 3, mist: 1 sleepwalker. "
+  + "Step 2, stone: 1 sleepwalker. Step 1, mist: 1 shadow. The bed: 1 sleepwalker and 1 shadow."

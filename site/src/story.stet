@@ -1,14 +1,16 @@
 // The card beside the stair, which says what's happening and what can be done next.
 import ./game
+import ./review { Guessing, Memory }
 import ./rules/dream { start }
 import ./words
 
 pub view Story() {
-  <section class="story panel" aria-label="The story" aria-live="polite">
-    match game.progress.phase() {
-      :dreaming => <Dreaming/>
-      :guessing | :awake => <h2>"You jolt awake."</h2>
-      :morning => <h2>"You sleep till morning."</h2>
+  <section class="story panel" aria-label="The story" aria-live="polite" tabindex="-1">
+    match game.subject {
+      :memory(id) if game.phase == :guessing => <Guessing id={id}/>
+      :memory(id) => <Memory id={id}/>
+      :present if game.phase == :morning => <h2>"You sleep till morning."</h2>
+      :present => <Dreaming/>
     }
   </section>
 }
@@ -21,8 +23,7 @@ view Dreaming() {
   if @progress.here == start {
     <p>"This race can be won. Choose a glowing step."</p>
   } else {
-    turn = @progress.dream.turn(@progress.here)
-    <p>{words.tell_turn(@progress.dream.position(turn.parent), turn.move, turn.reply)}</p>
+    <p>{words.recount(@progress.dream, @progress.here)}</p>
   }
   <ul class="rules">
     <li>

@@ -1,4 +1,6 @@
 // How the page puts positions and moves into words.
+import ./rules/dream { Dream, Verdict }
+import ./rules/progress { Progress }
 import ./rules/stair { Position, Step, bed }
 
 // The whole picture, for someone who can't see it.
@@ -48,4 +50,28 @@ pub fn tell(position: Position, from: Step) -> Text {
 pub fn tell_turn(position: Position, from: Step, reply: Step?) -> Text {
   answer = reply else return tell(position, from)
   "{tell(position, from)} {tell(position.after(from), answer)}"
+}
+
+// Such as "4 → 2" or "4 → bed".
+pub fn brief(position: Position, from: Step) -> Text {
+  to = position.destination(from)
+  if to == bed { "{from} → bed" } else { "{from} → {to}" }
+}
+
+pub table verdict(told: Verdict) -> Str {
+  :held     => "still winnable"
+  :missed   => "the missed step"
+  :too_late => "already lost"
+}
+
+// Names a move for a button, with all that the player has been told of it.
+pub fn name_move(progress: Progress, id: Int) -> Text {
+  dream = progress.dream
+  name = "Move {dream.path(id).size}, {move(dream.before(id), dream.turn(id).move)}"
+  if progress.told.get(id) is some(told) { "{name}: {verdict(told)}" } else { name }
+}
+
+// The turn that led to a moment.
+pub fn recount(dream: Dream, id: Int) -> Text {
+  tell_turn(dream.before(id), dream.turn(id).move, dream.turn(id).reply)
 }

@@ -67,6 +67,13 @@ pub fn Dream.turn(self, id: Int) -> Turn {
   @moments[id].turn else panic("only the start has no turn")
 }
 
+// The position that a move was made from.
+pub fn Dream.before(self, id: Int) -> Position {
+  require id != start and @has(id)
+
+  @position(@turn(id).parent)
+}
+
 // Where a move from this moment led, if it's been tried.
 pub fn Dream.child(self, parent: Int, move: Int) -> Int? {
   @moments.find_where(
