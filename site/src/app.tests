@@ -16,7 +16,7 @@ test "the page opens on the first night's stair" {
 }
 
 test "a click on a step moves from it, and the shadows answer" {
-  tab = open_game()
+  tab = open_game(is_calm: false)
   tab.click("Move from step 4 to the bed")
   settle()
   expect stair(tab) == after_one_move
@@ -44,6 +44,7 @@ test "the winning line ends in the morning" {
 test "a loss ends with a jolt, and the sky gives way to the bedroom wall" {
   tab = open_game()
   play(tab, [4, 4, 3, 2])
+  tab.set_reduced_motion(false)
   dream_sky = tab.color_at(css(".sky"), 20.0, 780.0)
   expect dream_sky.r > dream_sky.g
   tab.press("2")

@@ -38,7 +38,12 @@ pub live choices: List<Step> = if @is_busy or @subject is :memory(_) {
 }
 
 pub live scene = match theater.playing {
-  some(frame) => Scene { layout: @plan, position: frame.position, motion: frame.motion }
+  some(frame) => Scene {
+    layout: @plan,
+    position: frame.position,
+    motion: frame.motion,
+    arrow: frame.arrow,
+  }
   none => Scene { layout: @plan, position: @position, choices: @choices, arrow: arrow() }
 }
 

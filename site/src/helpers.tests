@@ -1,14 +1,16 @@
 import test_tabs { BrowserTab, css, open_blank_tab, wait }
 
-// Painting is most of what these tests cost, so the page gets few frames.
-pub fn open_game() -> BrowserTab {
+// Painting is most of what these tests cost, so the page gets few frames, and unless a test is
+// about motion, it's asked to keep still.
+pub fn open_game(is_calm: Bool = true) -> BrowserTab {
   tab = open_blank_tab()
+  tab.set_reduced_motion(is_calm)
   tab.set_frame_rate(1)
   tab.visit("/")
   tab
 }
 
-pub fn settle() { wait(10s) }
+pub fn settle() { wait(6s) }
 
 // Makes each move by its key, and waits for the answer.
 pub fn play(tab: BrowserTab, moves: [Int]) {

@@ -1,7 +1,7 @@
 // The two canvases: the sky that fills the window, and the stair.
 import browser
 import ./game
-import ./paint/scene
+import ./paint/scene { Scene }
 import ./paint/sky
 import ./rules/stair { Step }
 import ./theater
@@ -23,14 +23,20 @@ pub view Backdrop() {
 fn run_sky(canvas: HTMLCanvasElement) {
   pen = canvas.get_context("2d") else return
   var shown = game.weather, last_frame = 0.0
+  sky.paint(pen, shown, 0.0)
   loop {
     now = await Window.next_frame()
+    if not theater.wants_calm() {
+      // Waking is sudden, and every other change of sky is slow.
+      fade_ms = if theater.jolt.running { 40.0 } else { 700.0 }
+      shown = shown.toward(game.weather, min((now - last_frame) / fade_ms, 1.0))
+      sky.paint(pen, shown, now / 1000.0)
+    } else if shown != game.weather {
+      shown = game.weather
+      sky.paint(pen, shown, 0.0)
+    }
 
-    // Waking is sudden, and every other change of sky is slow.
-    fade_ms = if theater.jolt.running { 40.0 } else { 700.0 }
-    shown = shown.toward(game.weather, min((now - last_frame) / fade_ms, 1.0))
     last_frame = now
-    sky.paint(pen, shown, ambient_seconds(now))
   }
 }
 
@@ -69,14 +75,13 @@ view Landing(from: Step) {
 
 fn run_stair(canvas: HTMLCanvasElement) {
   pen = canvas.get_context("2d") else return
+  var painted: Scene? = none
   loop {
     now = await Window.next_frame()
+    is_calm = theater.wants_calm()
+    if is_calm and painted == game.scene { continue }
     pen.set_transform(sharpness, 0, 0, sharpness, 0, 0)
-    scene.paint(pen, game.scene, ambient_seconds(now))
+    scene.paint(pen, game.scene, if is_calm { 0.0 } else { now / 1000.0 })
+    painted = game.scene
   }
-}
-
-// The clock for swaying, twinkling and drifting, which stands still for those who ask for calm.
-fn ambient_seconds(now: F64) -> F64 {
-  if theater.wants_calm() { 0.0 } else { now / 1000.0 }
 }

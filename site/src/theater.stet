@@ -1,5 +1,6 @@
 // Plays moves out on the stair, over time.
-import ./paint/route
+import ./paint/brush
+import ./paint/route { Arrow }
 import ./paint/scene { Motion }
 import ./rules/stair { Position, Step }
 
@@ -7,7 +8,7 @@ const hop_ms = 270.0
 const collapse_ms = 1300.0
 const breath = 220ms
 
-pub data Frame { position: Position, motion: Motion }
+pub data Frame { position: Position, motion: Motion = :still, arrow: Arrow? = none }
 
 // What the stair shows in place of the game's own position, until it's cleared.
 pub var playing: Frame? = none
@@ -22,9 +23,15 @@ pub fn play_turn(position: Position, move: Step, reply: Step?) {
 }
 
 fn walk(position: Position, from: Step) {
-  length = 150.0 + hop_ms * F64(route.footfalls(position, from).size)
-  await run(position, :walking(from, 0.0), length)
-  @playing = Frame { position: position.after(from), motion: :still }
+  if wants_calm() {
+    @playing = Frame { position, arrow: Arrow { from, color: brush.moonlight } }
+    await sleep(700ms)
+  } else {
+    length_ms = 150.0 + hop_ms * F64(route.footfalls(position, from).size)
+    await run(position, :walking(from, 0.0), length_ms)
+  }
+
+  @playing = Frame { position: position.after(from) }
 }
 
 // The stair falls away under the sleepwalkers who are still on it.
@@ -41,6 +48,7 @@ pub action jolt() {
   await sleep(700ms)
 }
 
+// For someone who has asked for less motion, a move is shown by an arrow, and nothing drifts.
 pub fn wants_calm() -> Bool { Window.matches_media("(prefers-reduced-motion: reduce)") }
 
 fn run(position: Position, motion: Motion, length_ms: F64) {
