@@ -139,7 +139,21 @@ h1 { font-size: 2rem; font-weight: 400; font-style: italic; letter-spacing: 0 }
 .reading { min-height: 3em }
 .reading b { font-weight: 600 }
 .reading .held { color: var(--held) }
+.reading .missed { color: var(--missed) }
 .reading .too_late { color: #c9d1ea }
+
+.note { padding-inline-start: 0.7rem; border-inline-start: 2px solid var(--missed) }
+
+.story button:not(.primary, .ghost, .plain) {
+  border-color: rgb(205 195 255 / 0.3);
+  background: rgb(205 195 255 / 0.08);
+}
+
+.story button:not(.primary, .plain):enabled:hover { background: rgb(205 195 255 / 0.2) }
+.tries { display: grid; gap: 0.35rem }
+.tries:empty { display: none }
+.tries button { justify-content: space-between; width: 100% }
+.tries span { color: var(--missed); font-weight: 400 }
 
 @media (max-width: 56rem) {
   main {

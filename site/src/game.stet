@@ -7,12 +7,14 @@ import ./paint/sky
 import ./rules/dream { start }
 import ./rules/nights { Night }
 import ./rules/progress { Deed, Progress }
+import ./rules/refutation { Refutation }
 import ./rules/solver { Solver }
 import ./rules/stair { Position, Step }
 import ./theater
 
-// What the stair and the story are showing: the race as it stands, or one of the moves so far.
-pub type Subject = present | memory(id: Int)
+// What the stair and the story are showing: the race as it stands, one of the moves so far, or the
+// refutation of a missed step. Moves that are tried in a refutation aren't kept.
+pub type Subject = present | memory(id: Int) | refuting(id: Int, line: Refutation)
 
 pub var night: Night = 1
 pub var progress = first_progress()
@@ -22,13 +24,14 @@ var solver = Solver()
 // The step that the pointer or the focus is on.
 var pointed: Step? = none
 
-pub live is_busy = move.running
+pub live is_busy = perform.running
 pub live phase = @progress.phase()
 pub live plan = Layout.of(@progress.dream.position(start))
 
 pub live position = match @subject {
   :present => @progress.position()
   :memory(id) => @progress.dream.before(id)
+  :refuting(_, line) => line.position
 }
 
 pub live choices: List<Step> = if @is_busy or @subject is :memory(_) {
@@ -44,7 +47,13 @@ pub live scene = match theater.playing {
     motion: frame.motion,
     arrow: frame.arrow,
   }
-  none => Scene { layout: @plan, position: @position, choices: @choices, arrow: arrow() }
+  none => Scene {
+    layout: @plan,
+    position: @position,
+    choices: @choices,
+    warned: if @subject == :present { @progress.known_slips() } else { [] },
+    arrow: arrow(),
+  }
 }
 
 pub live weather = match @phase {
@@ -70,18 +79,62 @@ fn first_progress() -> Progress {
 
 pub fn point_at(step: Step?) { @pointed = step }
 
-// The new progress is held back until the move has played out, so that the words don't run ahead of
-// the picture.
-pub action move(from: Step) {
+// Moves a sleepwalker, in the race or in a refutation, whichever is showing.
+pub fn move(from: Step) {
+  if not @choices.has(from) { return }
+  @pointed = none
+  match @subject {
+    :refuting(id, line) => perform(:refute(id, line.position, from))
+    else => perform(:race(from))
+  }
+}
+
+pub fn show_refutation(id: Int) {
+  interrupt()
+  perform(:refute(id, @progress.dream.before(id), @progress.dream.turn(id).move))
+}
+
+pub fn play_out() { perform(:play_out) }
+
+// All that takes time on the stair goes through one action, so that no two things overlap.
+type Cue = race(from: Step) | refute(id: Int, position: Position, from: Step) | play_out
+
+action perform(cue: Cue) {
   skip if running
 
+  match cue {
+    :race(from) => await race(from)
+    :refute(id, position, from) => await refute(id, position, from)
+    :play_out => {
+      while @subject is :refuting(id, line) and line.stubbornest() is some(from) {
+        await refute(id, line.position, from)
+        await sleep(400ms)
+      }
+    }
+  }
+}
+
+fn interrupt() {
+  perform.stop()
+  theater.clear()
+}
+
+// The new progress is held back until the move has played out, so that the words don't run ahead of
+// the picture.
+fn race(from: Step) {
   before = @progress.position()
-  if @subject != :present or not before.can_move(from) { return }
-  @pointed = none
   next = after(:play(from))
   await theater.play_turn(before, from, next.dream.turn(next.here).reply)
   if next.position().winner() == :shadows { await theater.collapse(next.position()) }
   show(next)
+  theater.clear()
+}
+
+fn refute(id: Int, position: Position, from: Step) {
+  line = refutation.refute(position, from, edit @solver) else panic("only a losing move is refuted")
+  await theater.play_turn(position, from, line.reply)
+  @subject = :refuting(id, line)
+  theater.clear()
 }
 
 fn after(deed: Deed) -> Progress {
@@ -99,11 +152,11 @@ fn show(take progress: Progress) {
   }
 
   @progress = progress
-  theater.clear()
 }
 
 pub fn recall(id: Int) {
-  if not @is_busy { @subject = :memory(id) }
+  interrupt()
+  @subject = :memory(id)
 }
 
 // Recalls an earlier or a later move of this attempt.
@@ -117,3 +170,9 @@ pub fn recall_neighbor(offset: Int) {
 pub fn guess(id: Int) { @progress = after(:guess(id)) }
 
 pub fn give_up() { show(after(:give_up)) }
+
+// Goes back into the dream, to just before this move.
+pub fn resume(id: Int) {
+  interrupt()
+  show(after(:resume(@progress.dream.turn(id).parent)))
+}

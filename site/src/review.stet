@@ -1,6 +1,8 @@
-// The story's cards for looking back: guessing the missed step, and recalling any move.
+// The story's cards for looking back: guessing the missed step, recalling a move, and seeing
+// it refuted.
 import ./game
 import ./rules/progress { Progress }
+import ./rules/refutation { Refutation }
 import ./words
 
 pub view Guessing(id: Int) {
@@ -54,6 +56,46 @@ pub view Memory(id: Int) {
   <h2>"Move {@progress.dream.path(id).size} is the step that woke you."</h2>
   <p>{words.recount(@progress.dream, id)}</p>
   <p class="aside">"Before it, you could force a win. After it, nothing could save you."</p>
+  for note in words.side_effects(@progress.dream.before(id), @progress.dream.turn(id).move) {
+    <p class="note">{note}</p>
+  }
+  <div class="row">
+    <button class="primary" autofocus on.click={game.show_refutation(id)}>
+      "See the refutation"
+    </button>
+    <button on.click={game.resume(id)}>"Resume the dream here"</button>
+  </div>
+}
+
+pub view Refuting(id: Int, line: Refutation) {
+  <p class="eyebrow">"The refutation of move {game.progress.dream.path(id).size}"</p>
+  <h2>
+    if line.position.is_over() { "The shadows are home first." } else { "Now every try loses." }
+  </h2>
+  <p>{words.tell_turn(line.before, line.move, line.reply)}</p>
+  <div class="tries" role="group" aria-label="Your tries">
+    for option in line.tries {
+      <button
+        disabled={game.is_busy}
+        on.pointerenter={game.point_at(option.move)}
+        on.pointerleave={game.point_at(none)}
+        on.click={game.move(option.move)}
+      >
+        <b>"Try {words.brief(line.position, option.move)} "</b>
+        <span>"shadows home in {option.shadow_moves.with_noun("move", "moves")}"</span>
+      </button>
+    }
+  </div>
+  <div class="row">
+    <button class="primary" on.click={game.resume(id)}>"Resume the dream"</button>
+    if line.position.is_over() {
+      <button class="ghost" on.click={game.show_refutation(id)}>"See it again"</button>
+    } else {
+      <button class="ghost" disabled={game.is_busy} on.click={game.play_out()}>
+        "Play it out"
+      </button>
+    }
+  </div>
 }
 
 fn heading(progress: Progress, id: Int) -> Text {

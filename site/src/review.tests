@@ -1,5 +1,5 @@
-import test_tabs { css }
-import ./helpers { before_the_slip, guess, headline, lose, play, stair }
+import test_tabs { css, wait }
+import ./helpers { before_the_slip, guess, headline, lose, play, settle, stair }
 
 with test_tabs
 
@@ -38,4 +38,52 @@ test "someone who gives up is shown the missed step" {
   tab.click("Just show me")
   expect headline(tab) == "Move 3 is the step that woke you." and stair(tab) == before_the_slip
   expect tab.texts(css(".story .eyebrow")) == ["Looking back"]
+}
+
+test "the refutation answers every try, and resuming forgets them" {
+  tab = lose()
+  guess(tab, 3)
+  expect tab.texts(css(".note")) == ["It took step 3 out of a shadow's way."]
+  tab.click("See the refutation")
+  settle()
+  expect tab.texts(css(".tries button")) == ["Try 2 → bed shadows home in 2 moves"]
+  tab.click(css(".tries button"))
+  settle()
+  expect tab.is_visible("You go from step 2 to the bed. A shadow goes from step 2 to the bed.")
+  expect tab.texts(css(".tries button")) == ["Try 2 → 1 shadows home in 1 move"]
+  play(tab, [2])
+  expect headline(tab) == "The shadows are home first."
+
+  tab.click("Resume the dream")
+  expect stair(tab) == before_the_slip
+  expect tab.texts(css(".story .eyebrow")) == ["Dreaming · move 3"]
+  expect tab.texts(css(".reading .missed")) == ["3"]
+  play(tab, [2, 3, 1, 1])
+  expect headline(tab) == "You sleep till morning."
+}
+
+test "a refutation plays itself out, and resuming cuts it short" {
+  tab = lose()
+  guess(tab, 3)
+  tab.click("See the refutation")
+  settle()
+  tab.click("Play it out")
+  settle()
+  expect headline(tab) == "The shadows are home first."
+
+  tab.click("See it again")
+  settle()
+  tab.click("Play it out")
+  wait(300ms)
+  tab.click("Resume the dream")
+  settle()
+  expect stair(tab) == before_the_slip and tab.count(css(".landing")) == 2
+}
+
+test "the same slip again needs no guess" {
+  tab = lose()
+  guess(tab, 3)
+  tab.click("Resume the dream here")
+  play(tab, [3, 2, 2])
+  expect headline(tab) == "Move 3 is the step that woke you."
 }

@@ -1,6 +1,6 @@
 // The card beside the stair, which says what's happening and what can be done next.
 import ./game
-import ./review { Guessing, Memory }
+import ./review { Guessing, Memory, Refuting }
 import ./rules/dream { start }
 import ./words
 
@@ -9,6 +9,7 @@ pub view Story() {
     match game.subject {
       :memory(id) if game.phase == :guessing => <Guessing id={id}/>
       :memory(id) => <Memory id={id}/>
+      :refuting(id, line) => <Refuting id={id} line={line}/>
       :present if game.phase == :morning => <h2>"You sleep till morning."</h2>
       :present => <Dreaming/>
     }
@@ -17,14 +18,21 @@ pub view Story() {
 
 view Dreaming() {
   live progress = game.progress
+  live slips = @progress.known_slips()
 
   <p class="eyebrow">"Dreaming · move {@progress.path().size + 1}"</p>
   <h2>"Get your sleepwalkers to bed first."</h2>
-  if @progress.here == start {
-    <p>"This race can be won. Choose a glowing step."</p>
-  } else {
-    <p>{words.recount(@progress.dream, @progress.here)}</p>
-  }
+  <p class="reading">
+    if not @slips.is_empty() {
+      "You've been here before, and it can still be won. Moving from step "
+      <b class="missed">{@slips.map(from => "{from}").join(" or ")}</b>
+      " is what woke you."
+    } else if @progress.here == start {
+      "This race can be won. Choose a glowing step to move a sleepwalker from it."
+    } else {
+      {words.recount(@progress.dream, @progress.here)}
+    }
+  </p>
   <ul class="rules">
     <li>
       "A figure goes down "

@@ -75,3 +75,23 @@ pub fn name_move(progress: Progress, id: Int) -> Text {
 pub fn recount(dream: Dream, id: Int) -> Text {
   tell_turn(dream.before(id), dream.turn(id).move, dream.turn(id).reply)
 }
+
+// What a move changed for the figures that didn't move. These are facts to think about, and the
+// solver has no opinion on which of them mattered.
+pub fn side_effects(position: Position, from: Step) -> List<Text> {
+  var notes = List<Text>()
+  to = position.destination(from)
+  if to != bed and position.shadows.count_on(to) > 0 {
+    notes.push("It landed beside a shadow, and gave it company.")
+  }
+
+  if position.vanishes_behind(from) and position.shadows.last > from {
+    notes.push("It took step {from} out of a shadow's way.")
+  }
+
+  if position.sleepers.count_on(from) > 1 {
+    notes.push("It left another sleepwalker with less company.")
+  }
+
+  notes
+}

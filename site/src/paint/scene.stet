@@ -24,6 +24,8 @@ pub data Scene {
   motion: Motion = :still,
   // The steps that the player is invited to move from.
   choices: List<Step> = [],
+  // Those of them that the player has already found to lose.
+  warned: List<Step> = [],
   arrow: Arrow? = none,
 }
 
@@ -80,7 +82,10 @@ fn paint_step(pen: Pen, scene: Scene, step: Step, seconds: F64) {
     }
 
     steps.number(pen, step)
-    if is_choice { steps.label(pen, "↓ {scene.position.crowd(step)}") }
+    if is_choice {
+      color = if scene.warned.has(step) { brush.alarm } else { brush.candlelight }
+      steps.label(pen, "↓ {scene.position.crowd(step)}", color)
+    }
   })
 }
 

@@ -56,8 +56,8 @@ pub fn invitation(pen: Pen, strength: F64) {
 }
 
 // A tag on the front of a step.
-pub fn label(pen: Pen, text: Str) {
-  stroke(pen, "M -20 22 H 8", "#ffd68c", 21.0)
+pub fn label(pen: Pen, text: Str, color: brush.Color) {
+  stroke(pen, "M -20 22 H 8", color.css(), 21.0)
   brush.write(pen, text, -6.0, 22.5, 14, "#33203c")
 }
 

@@ -52,6 +52,13 @@ pub fn Progress.suspects(self) -> List<Int> {
   @path().filter(id => not @told.has(id))
 }
 
+// The moves from here that the player has already found to be missed steps.
+pub fn Progress.known_slips(self) -> List<Step> {
+  @position()
+    .moves()
+    .filter(from => @dream.child(@here, from) is some(id) and @told.get(id) == :missed)
+}
+
 fn Progress.play(edit self, move: Step, edit solver: Solver) {
   require @position().can_move(move)
   claim @here != start and @dream.turn(@here).parent == old @here
