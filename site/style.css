@@ -75,6 +75,10 @@ h1 { font-size: 2rem; font-weight: 400; font-style: italic; letter-spacing: 0 }
 }
 
 .panel p { margin: 0; line-height: 1.5 }
+
+/* The story keeps its height, so that the map doesn't jump about beneath it. */
+.story { min-height: 20.5rem }
+.story > .row { margin-top: auto }
 .story:focus { outline: none }
 .story h2 { margin: 0; font: 400 1.6rem/1.15 var(--font-heading) }
 .aside { color: var(--dim) }

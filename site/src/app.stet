@@ -1,4 +1,5 @@
 import ./game
+import ./map { DreamMap }
 import ./rules/nights
 import ./rules/stair { Step }
 import ./stage { Backdrop, Stage }
@@ -13,7 +14,7 @@ view Page() {
       <p class="night">"Night {game.night} · {nights.title(game.night)}"</p>
     </header>
     <Stage/>
-    <div class="side-panels"><Story/></div>
+    <div class="side-panels"><Story/><DreamMap/></div>
   </main>
 }
 

@@ -16,6 +16,14 @@ import ./theater
 // refutation of a missed step. Moves that are tried in a refutation aren't kept.
 pub type Subject = present | memory(id: Int) | refuting(id: Int, line: Refutation)
 
+// The move that's being looked at.
+pub fn Subject.move(self) -> Int? {
+  match self {
+    :present => none
+    :memory(id) | :refuting(id, _) => id
+  }
+}
+
 pub var night: Night = 1
 pub var progress = first_progress()
 pub var subject = Subject.present
@@ -154,12 +162,22 @@ fn show(take progress: Progress) {
   @progress = progress
 }
 
+// While guessing, only the attempt that was lost is open.
+pub fn can_recall(id: Int) -> Bool { @phase != :guessing or @progress.path().has(id) }
+
 pub fn recall(id: Int) {
+  // A move of the race itself has to finish.
+  if (@is_busy and @subject == :present) or not can_recall(id) { return }
   interrupt()
   @subject = :memory(id)
 }
 
-// Recalls an earlier or a later move of this attempt.
+pub fn stop_recalling() {
+  interrupt()
+  show(@progress)
+}
+
+// Recalls an earlier or a later move of the latest attempt.
 pub fn recall_neighbor(offset: Int) {
   :memory(id) = @subject else return
   path = @progress.path()

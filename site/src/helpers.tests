@@ -2,8 +2,8 @@ import test_tabs { BrowserTab, css, open_blank_tab, wait }
 
 // Painting is most of what these tests cost, so the page gets few frames, and unless a test is
 // about motion, it's asked to keep still.
-pub fn open_game(is_calm: Bool = true) -> BrowserTab {
-  tab = open_blank_tab()
+pub fn open_game(is_calm: Bool = true, browser: Str = "tab") -> BrowserTab {
+  tab = open_blank_tab(browser: browser)
   tab.set_reduced_motion(is_calm)
   tab.set_frame_rate(1)
   tab.visit("/")
@@ -40,3 +40,21 @@ pub fn guess(tab: BrowserTab, number: Int) {
 // The first night's stair just before that slip.
 pub const before_the_slip = "Step 4, stone: 1 shadow. Step 3, mist: 1 sleepwalker. "
   + "Step 2, stone: 1 sleepwalker. Step 1, mist: 1 shadow. The bed: 1 sleepwalker and 1 shadow."
+
+// The map's moves, each as the step that it left and a sign for what's been told of it.
+pub fn map_moves(tab: BrowserTab) -> Text {
+  var moves = List<Text>()
+  for number in 1..=tab.count(css(".chart button")) {
+    move = css(".chart button:nth-of-type({number})")
+    sign = match tab.attribute(move, "data-verdict") else "" {
+      "held" => "+"
+      "missed" => "!"
+      "too_late" => "-"
+      else => "?"
+    }
+
+    moves.push("{tab.texts(move)[0]}{sign}")
+  }
+
+  moves.join(" ")
+}

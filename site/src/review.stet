@@ -49,21 +49,66 @@ view Moves(chosen: Int) {
   </div>
 }
 
+// Any move but a missed step that's been found.
 pub view Memory(id: Int) {
   live progress = game.progress
+  live number = @progress.dream.path(id).size
 
-  <p class="eyebrow">{heading(@progress, id)}</p>
-  <h2>"Move {@progress.dream.path(id).size} is the step that woke you."</h2>
+  <p class="eyebrow">"Looking back"</p>
+  <h2>
+    match @progress.told.get(id) {
+      some(:held) => "Move {@number} held."
+      some(_) => "Move {@number} came too late."
+      none => "Move {@number} is still a mystery."
+    }
+  </h2>
   <p>{words.recount(@progress.dream, id)}</p>
+  <p class="aside">
+    match @progress.told.get(id) {
+      some(:held) => "The race was still yours after it."
+      some(_) => "The race was already lost, so the dream can't resume here."
+      none => "You'll learn what it was worth when you finish a race that includes it."
+    }
+  </p>
+  <div class="row">
+    if @progress.can_resume(@progress.dream.turn(id).parent) {
+      <button on.click={game.resume(id)}>"Resume the dream here"</button>
+    }
+    <Back/>
+  </div>
+}
+
+view Back() {
+  <button class="ghost" on.click={game.stop_recalling()}>
+    match game.phase {
+      :dreaming => "Back to the race"
+      :guessing | :awake => "Back to the missed step"
+      :morning => "Back to the morning"
+    }
+  </button>
+}
+
+pub view MissedStep(id: Int) {
+  live progress = game.progress
+  live before = @progress.dream.before(id)
+  live move = @progress.dream.turn(id).move
+  live is_latest = game.phase == :awake and @progress.found_step() == id
+
+  <p class="eyebrow">
+    if @is_latest { {praise(@progress.guesses)} } else { "Looking back" }
+  </p>
+  <h2>"Move {@progress.dream.path(id).size} is the step that woke you."</h2>
+  <p>{words.tell(@before, @move)}</p>
   <p class="aside">"Before it, you could force a win. After it, nothing could save you."</p>
-  for note in words.side_effects(@progress.dream.before(id), @progress.dream.turn(id).move) {
+  for note in words.side_effects(@before, @move) {
     <p class="note">{note}</p>
   }
   <div class="row">
-    <button class="primary" autofocus on.click={game.show_refutation(id)}>
+    <button class="primary" autofocus={@is_latest} on.click={game.show_refutation(id)}>
       "See the refutation"
     </button>
     <button on.click={game.resume(id)}>"Resume the dream here"</button>
+    if not @is_latest { <Back/> }
   </div>
 }
 
@@ -98,11 +143,11 @@ pub view Refuting(id: Int, line: Refutation) {
   </div>
 }
 
-fn heading(progress: Progress, id: Int) -> Text {
-  if progress.found_step() != id or progress.guesses == 0 { return "Looking back" }
-  if progress.guesses == 1 {
-    "Found at the first guess"
-  } else {
-    "Found in {progress.guesses} guesses"
+// Nothing was guessed if the player gave up, or had already found this step.
+fn praise(guesses: Int) -> Text {
+  match guesses {
+    0 => "Wide awake"
+    1 => "Found at the first guess"
+    else => "Found in {guesses} guesses"
   }
 }

@@ -6,7 +6,7 @@ with test_tabs
 test "a loss lists its moves, and shows the stair as it was before each" {
   tab = lose()
   expect tab.texts(css(".moves small")) == ["4 → bed", "4 → 2", "3 → 2", "2 → bed", "2 → 1"]
-  expect tab.count(css("[data-verdict]")) == 0
+  expect tab.count(css("button[data-verdict]")) == 0
   tab.press("left")
   tab.press("right")
   tab.press("right")
@@ -37,7 +37,7 @@ test "someone who gives up is shown the missed step" {
   guess(tab, 1)
   tab.click("Just show me")
   expect headline(tab) == "Move 3 is the step that woke you." and stair(tab) == before_the_slip
-  expect tab.texts(css(".story .eyebrow")) == ["Looking back"]
+  expect tab.texts(css(".story .eyebrow")) == ["Wide awake"]
 }
 
 test "the refutation answers every try, and resuming forgets them" {

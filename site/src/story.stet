@@ -1,6 +1,6 @@
 // The card beside the stair, which says what's happening and what can be done next.
 import ./game
-import ./review { Guessing, Memory, Refuting }
+import ./review { Guessing, Memory, MissedStep, Refuting }
 import ./rules/dream { start }
 import ./words
 
@@ -8,6 +8,7 @@ pub view Story() {
   <section class="story panel" aria-label="The story" aria-live="polite" tabindex="-1">
     match game.subject {
       :memory(id) if game.phase == :guessing => <Guessing id={id}/>
+      :memory(id) if game.progress.told.get(id) == :missed => <MissedStep id={id}/>
       :memory(id) => <Memory id={id}/>
       :refuting(id, line) => <Refuting id={id} line={line}/>
       :present if game.phase == :morning => <h2>"You sleep till morning."</h2>
