@@ -1,10 +1,6 @@
 // The page's state, and all that the player can do to it.
-import ./paint/brush
-import ./paint/layout { Layout }
-import ./paint/route { Arrow }
-import ./paint/scene { Scene }
-import ./paint/sky
-import ./rules/dream { start }
+import storage
+import ./rules/diary { Diary, Entry }
 import ./rules/nights { Night }
 import ./rules/progress { Deed, Progress }
 import ./rules/refutation { Refutation }
@@ -24,17 +20,16 @@ pub fn Subject.move(self) -> Int? {
   }
 }
 
-pub var night: Night = 1
-pub var progress = first_progress()
-pub var subject = Subject.present
-var solver = Solver()
+live saved = storage.slot("diary", Diary {}, on.outside_change: catch_up())
 
-// The step that the pointer or the focus is on.
-var pointed: Step? = none
+var solver = Solver()
+pub var night: Night = @saved.value.latest
+var deeds = @saved.value.entry(@night).deeds
+pub var progress = diary.replay(@night, @deeds)
+pub var subject = first_subject(@progress)
 
 pub live is_busy = perform.running
 pub live phase = @progress.phase()
-pub live plan = Layout.of(@progress.dream.position(start))
 
 pub live position = match @subject {
   :present => @progress.position()
@@ -48,49 +43,9 @@ pub live choices: List<Step> = if @is_busy or @subject is :memory(_) {
   @position.moves()
 }
 
-pub live scene = match theater.playing {
-  some(frame) => Scene {
-    layout: @plan,
-    position: frame.position,
-    motion: frame.motion,
-    arrow: frame.arrow,
-  }
-  none => Scene {
-    layout: @plan,
-    position: @position,
-    choices: @choices,
-    warned: if @subject == :present { @progress.known_slips() } else { [] },
-    arrow: arrow(),
-  }
-}
-
-pub live weather = match @phase {
-  :dreaming => sky.dream
-  :guessing | :awake => sky.bedroom
-  :morning => sky.morning
-}
-
-fn arrow() -> Arrow? {
-  if @subject is :memory(id) {
-    color = if @progress.told.get(id) == :missed { brush.alarm } else { brush.candlelight }
-    return Arrow { from: @progress.dream.turn(id).move, color }
-  }
-
-  from = try @pointed
-  if @choices.has(from) { Arrow { from, color: brush.candlelight } } else { none }
-}
-
-fn first_progress() -> Progress {
-  var first = Solver()
-  Progress(nights.dream_for(1, edit first))
-}
-
-pub fn point_at(step: Step?) { @pointed = step }
-
 // Moves a sleepwalker, in the race or in a refutation, whichever is showing.
 pub fn move(from: Step) {
   if not @choices.has(from) { return }
-  @pointed = none
   match @subject {
     :refuting(id, line) => perform(:refute(id, line.position, from))
     else => perform(:race(from))
@@ -131,7 +86,7 @@ fn interrupt() {
 // the picture.
 fn race(from: Step) {
   before = @progress.position()
-  next = after(:play(from))
+  next = record(:play(from)) else return load(@night)
   await theater.play_turn(before, from, next.dream.turn(next.here).reply)
   if next.position().winner() == :shadows { await theater.collapse(next.position()) }
   show(next)
@@ -145,21 +100,40 @@ fn refute(id: Int, position: Position, from: Step) {
   theater.clear()
 }
 
-fn after(deed: Deed) -> Progress {
+// Saves a deed, and returns the progress that it makes. Gives none if another tab got there first.
+fn record(deed: Deed) -> Progress? {
   var next = @progress
   next.apply(deed, edit @solver)
+  entry = Entry { deeds: @deeds + [deed], jolts: next.jolts(), is_won: next.is_won() }
+  tonight = @night
+  if not @saved.change(it => it.write(tonight, entry)) { return none }
+  @deeds = entry.deeds
   next
 }
 
-// Shows some progress, at the point where the player has something to do next.
-fn show(take progress: Progress) {
-  open_question = progress.found_step() else progress.suspects().first()
-  @subject = match open_question {
-    some(id) if progress.position().is_over() => :memory(id)
-    else => :present
-  }
+fn load(chosen: Night) {
+  theater.clear()
+  if chosen != @night { @solver = Solver() }
+  @night = chosen
+  @deeds = @saved.value.entry(chosen).deeds
+  show(diary.replay(chosen, @deeds))
+}
 
-  @progress = progress
+fn catch_up() {
+  if @saved.value.is_covered_by(@night, @deeds) { return }
+  interrupt()
+  load(@night)
+}
+
+fn show(take next: Progress) {
+  @subject = first_subject(next)
+  @progress = next
+}
+
+// Where the player has something to do next.
+fn first_subject(progress: Progress) -> Subject {
+  if progress.position().winner() != :shadows { return :present }
+  :memory(progress.found_step() else progress.suspects()[0])
 }
 
 // While guessing, only the attempt that was lost is open.
@@ -185,12 +159,13 @@ pub fn recall_neighbor(offset: Int) {
   if path.get(index + offset) is some(neighbor) { recall(neighbor) }
 }
 
-pub fn guess(id: Int) { @progress = after(:guess(id)) }
+// The guessed move stays on show, whether or not it was the one.
+pub fn guess(id: Int) { @progress = record(:guess(id)) else return load(@night) }
 
-pub fn give_up() { show(after(:give_up)) }
+pub fn give_up() { show(record(:give_up) else return load(@night)) }
 
 // Goes back into the dream, to just before this move.
 pub fn resume(id: Int) {
   interrupt()
-  show(after(:resume(@progress.dream.turn(id).parent)))
+  show(record(:resume(@progress.dream.turn(id).parent)) else return load(@night))
 }

@@ -1,6 +1,7 @@
 // The story's cards for looking back: guessing the missed step, recalling a move, and seeing
 // it refuted.
 import ./game
+import ./picture
 import ./rules/progress { Progress }
 import ./rules/refutation { Refutation }
 import ./words
@@ -122,8 +123,8 @@ pub view Refuting(id: Int, line: Refutation) {
     for option in line.tries {
       <button
         disabled={game.is_busy}
-        on.pointerenter={game.point_at(option.move)}
-        on.pointerleave={game.point_at(none)}
+        on.pointerenter={picture.point_at(option.move)}
+        on.pointerleave={picture.point_at(none)}
         on.click={game.move(option.move)}
       >
         <b>"Try {words.brief(line.position, option.move)} "</b>

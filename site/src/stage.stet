@@ -3,6 +3,7 @@ import browser
 import ./game
 import ./paint/scene { Scene }
 import ./paint/sky
+import ./picture
 import ./rules/stair { Step }
 import ./theater
 import ./words
@@ -22,17 +23,17 @@ pub view Backdrop() {
 
 fn run_sky(canvas: HTMLCanvasElement) {
   pen = canvas.get_context("2d") else return
-  var shown = game.weather, last_frame = 0.0
+  var shown = picture.weather, last_frame = 0.0
   sky.paint(pen, shown, 0.0)
   loop {
     now = await Window.next_frame()
     if not theater.wants_calm() {
       // Waking is sudden, and every other change of sky is slow.
       fade_ms = if theater.jolt.running { 40.0 } else { 700.0 }
-      shown = shown.toward(game.weather, min((now - last_frame) / fade_ms, 1.0))
+      shown = shown.toward(picture.weather, min((now - last_frame) / fade_ms, 1.0))
       sky.paint(pen, shown, now / 1000.0)
-    } else if shown != game.weather {
-      shown = game.weather
+    } else if shown != picture.weather {
+      shown = picture.weather
       sky.paint(pen, shown, 0.0)
     }
 
@@ -47,7 +48,7 @@ pub view Stage() {
       width="1280"
       height="1520"
       role="img"
-      aria-label={words.describe(game.scene.position, game.scene.layout.top)}
+      aria-label={words.describe(picture.scene.position, picture.scene.layout.top)}
       on.mount={await run_stair(element)}
     ></canvas>
     for from in game.choices { <Landing from={from}/> }
@@ -56,7 +57,7 @@ pub view Stage() {
 
 // An unseen button that lies over a step and its figures.
 view Landing(from: Step) {
-  live area = game.plan.area(from)
+  live area = picture.plan.area(from)
 
   <button
     class="landing plain"
@@ -65,10 +66,10 @@ view Landing(from: Step) {
     style.top="{@area.top}%"
     style.width="{@area.width}%"
     style.height="{@area.height}%"
-    on.pointerenter={game.point_at(from)}
-    on.pointerleave={game.point_at(none)}
-    on.focus={game.point_at(from)}
-    on.blur={game.point_at(none)}
+    on.pointerenter={picture.point_at(from)}
+    on.pointerleave={picture.point_at(none)}
+    on.focus={picture.point_at(from)}
+    on.blur={picture.point_at(none)}
     on.click={game.move(from)}
   ></button>
 }
@@ -79,9 +80,9 @@ fn run_stair(canvas: HTMLCanvasElement) {
   loop {
     now = await Window.next_frame()
     is_calm = theater.wants_calm()
-    if is_calm and painted == game.scene { continue }
+    if is_calm and painted == picture.scene { continue }
     pen.set_transform(sharpness, 0, 0, sharpness, 0, 0)
-    scene.paint(pen, game.scene, if is_calm { 0.0 } else { now / 1000.0 })
-    painted = game.scene
+    scene.paint(pen, picture.scene, if is_calm { 0.0 } else { now / 1000.0 })
+    painted = picture.scene
   }
 }

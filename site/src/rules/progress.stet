@@ -1,4 +1,5 @@
 // The player's way through one dream: where they are, and what the page has told them so far.
+import json { Json }
 import ./dream { Dream, Verdict, can_win, start }
 import ./solver { Solver }
 import ./stair { Position, Step }
@@ -137,6 +138,7 @@ pub fn Progress.is_won(self) -> Bool {
 
 // All that a player can do in a dream. A saved dream is a list of these.
 pub type Deed = play(Int) | guess(Int) | give_up | resume(Int)
+pub Deed is Json
 
 pub fn Progress.allows(self, deed: Deed) -> Bool {
   match deed {

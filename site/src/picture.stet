@@ -1,0 +1,56 @@
+// What the canvases should show, given the state of the game.
+import ./game
+import ./paint/brush
+import ./paint/layout { Layout }
+import ./paint/route { Arrow }
+import ./paint/scene { Scene }
+import ./paint/sky
+import ./rules/dream { start }
+import ./rules/stair { Step }
+import ./theater
+
+// The step that the pointer or the focus is on.
+var pointed: Step? = none
+
+pub fn point_at(step: Step?) { @pointed = step }
+
+// A button that's removed or disabled never hears the pointer leave.
+task forget_pointed {
+  restart on game.is_busy, game.night
+
+  @pointed = none
+}
+
+pub live plan = Layout.of(game.progress.dream.position(start))
+
+pub live scene = match theater.playing {
+  some(frame) => Scene {
+    layout: @plan,
+    position: frame.position,
+    motion: frame.motion,
+    arrow: frame.arrow,
+  }
+  none => Scene {
+    layout: @plan,
+    position: game.position,
+    choices: game.choices,
+    warned: if game.subject == :present { game.progress.known_slips() } else { [] },
+    arrow: arrow(),
+  }
+}
+
+pub live weather = match game.phase {
+  :dreaming => sky.dream
+  :guessing | :awake => sky.bedroom
+  :morning => sky.morning
+}
+
+fn arrow() -> Arrow? {
+  if game.subject is :memory(id) {
+    color = if game.progress.told.get(id) == :missed { brush.alarm } else { brush.candlelight }
+    return Arrow { from: game.progress.dream.turn(id).move, color }
+  }
+
+  from = try @pointed
+  if game.choices.has(from) { Arrow { from, color: brush.candlelight } } else { none }
+}

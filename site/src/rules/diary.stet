@@ -1,0 +1,40 @@
+// What's saved between visits. A night is kept as the list of what the player did, and is played
+// again to restore it, so a saved file can't hold a false verdict or an impossible position.
+import json { Json }
+import ./nights { Night }
+import ./progress { Deed, Progress }
+import ./solver { Solver }
+
+// `jolts` and `is_won` are there so that the nights can be listed without solving them all.
+pub data Entry { deeds: List<Deed> = [], jolts: Int = 0, is_won: Bool = false }
+
+pub data Diary { latest: Night = 1, entries: Map<Night, Entry> = Map() }
+pub Diary is Json
+
+pub fn Diary.entry(self, night: Night) -> Entry { @entries.get(night) else Entry {} }
+
+// Whether these deeds include all that's written for the night. They don't if another tab has
+// played on.
+pub fn Diary.is_covered_by(self, night: Night, deeds: [Deed]) -> Bool {
+  written = @entry(night).deeds
+  written.size <= deeds.size and deeds[..written.size] == written
+}
+
+// Returns false, and writes nothing, if that would erase anything.
+pub fn Diary.write(edit self, night: Night, entry: Entry) -> Bool {
+  claim result == (old self).is_covered_by(night, entry.deeds)
+  claim if result { @entry(night) == entry } else { identical(self, old self) }
+  claim every other: Night { (old self).is_covered_by(other, @entry(other).deeds) }
+
+  if not @is_covered_by(night, entry.deeds) { return false }
+  @entries[night] = entry
+  @latest = night
+  true
+}
+
+pub fn replay(night: Night, deeds: [Deed]) -> Progress {
+  var solver = Solver()
+  var progress = Progress(nights.dream_for(night, edit solver))
+  for deed in deeds { progress.apply(deed, edit solver) }
+  progress
+}
