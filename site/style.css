@@ -24,7 +24,7 @@ main {
     "stage header" auto
     "stage side" 1fr
     / minmax(0, 1fr) 27rem;
-  gap: 1rem 2rem;
+  gap: 0.6rem 2rem;
   max-width: 78rem;
   min-height: 100dvh;
   margin-inline: auto;
@@ -43,8 +43,7 @@ main {
 }
 
 main > header { grid-area: header; padding-top: 1.5rem }
-h1 { font-size: 2rem; font-weight: 400; font-style: italic; letter-spacing: 0 }
-.night { color: var(--dim) }
+h1 { margin: 0; font-size: 2rem; font-weight: 400; font-style: italic; letter-spacing: 0 }
 
 /* The stage keeps the canvas's shape, so that what lies over it can be placed by percentages. */
 .stage {
@@ -158,6 +157,10 @@ h1 { font-size: 2rem; font-weight: 400; font-style: italic; letter-spacing: 0 }
 .tries:empty { display: none }
 .tries button { justify-content: space-between; width: 100% }
 .tries span { color: var(--missed); font-weight: 400 }
+
+.tally { display: flex; gap: 2.5rem; margin: 0 }
+.tally dt { color: var(--dim); font-size: 0.8rem }
+.tally dd { margin: 0; font: 1.8rem/1.2 var(--font-heading) }
 
 @media (max-width: 56rem) {
   main {

@@ -1,6 +1,6 @@
+import ./calendar { Calendar }
 import ./game
 import ./map { DreamMap }
-import ./rules/nights
 import ./rules/stair { Step }
 import ./stage { Backdrop, Stage }
 import ./story { Story }
@@ -11,7 +11,7 @@ view Page() {
     <Backdrop/>
     <header>
       <h1>"The Step That Woke You"</h1>
-      <p class="night">"Night {game.night} · {nights.title(game.night)}"</p>
+      <Calendar/>
     </header>
     <Stage/>
     <div class="side-panels"><Story/><DreamMap/></div>

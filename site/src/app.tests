@@ -39,6 +39,15 @@ test "the winning line ends in the morning" {
   play(tab, [4, 4, 2, 3, 1, 1])
   expect headline(tab) == "You sleep till morning."
   expect tab.count(css(".landing")) == 0
+  expect tab.has_text(
+    css(".story"),
+    "after 6 moves, and the sun finds 2 shadows still on the stair",
+  )
+
+  // Four of the six moves are a choice of two, of which one wins.
+  expect tab.texts(css(".tally dd")) == ["0", "1 in 16"]
+  tab.click("On to night 2")
+  expect tab.is_visible("Night 2 · Company on the Stairs") and tab.count(css(".chart button")) == 0
 }
 
 test "a loss ends with a jolt, and the sky gives way to the bedroom wall" {

@@ -28,6 +28,7 @@ var deeds = @saved.value.entry(@night).deeds
 pub var progress = diary.replay(@night, @deeds)
 pub var subject = first_subject(@progress)
 
+pub live history = @saved.value
 pub live is_busy = perform.running
 pub live phase = @progress.phase()
 
@@ -109,6 +110,12 @@ fn record(deed: Deed) -> Progress? {
   if not @saved.change(it => it.write(tonight, entry)) { return none }
   @deeds = entry.deeds
   next
+}
+
+pub fn open_night(chosen: Night) {
+  interrupt()
+  @saved.change(it => it.latest = chosen)
+  load(chosen)
 }
 
 fn load(chosen: Night) {

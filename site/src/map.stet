@@ -92,7 +92,7 @@ view Move(spot: Spot, columns: Int) {
 
 view Legend() {
   <p class="legend">
-    <span>"Each move bears the step that it left."</span>
+    <span>"Each mark is a move, numbered by the step that it left."</span>
     for told in Verdict.all {
       <span data-verdict={told.name}>{words.verdict(told)}</span>
     }

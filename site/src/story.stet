@@ -2,6 +2,7 @@
 import ./game
 import ./review { Guessing, Memory, MissedStep, Refuting }
 import ./rules/dream { start }
+import ./rules/stair { bed }
 import ./words
 
 pub view Story() {
@@ -11,7 +12,7 @@ pub view Story() {
       :memory(id) if game.progress.told.get(id) == :missed => <MissedStep id={id}/>
       :memory(id) => <Memory id={id}/>
       :refuting(id, line) => <Refuting id={id} line={line}/>
-      :present if game.phase == :morning => <h2>"You sleep till morning."</h2>
+      :present if game.phase == :morning => <Morning/>
       :present => <Dreaming/>
     }
   </section>
@@ -45,4 +46,26 @@ view Dreaming() {
     </li>
     <li>"The shadows never miss a chance, and " <b>"nothing will tell you when you slip."</b></li>
   </ul>
+}
+
+view Morning() {
+  live progress = game.progress
+  live stranded = 3 - @progress.position().shadows.count_on(bed)
+
+  <p class="eyebrow">"Night {game.night} is won"</p>
+  <h2>"You sleep till morning."</h2>
+  <p>
+    "All three are tucked in after {@progress.path().size} moves, and the sun finds "
+    "{@stranded.with_noun("shadow", "shadows")} still on the stair."
+  </p>
+  <dl class="tally">
+    <div><dt>"Jolts tonight"</dt><dd>"{@progress.jolts()}"</dd></div>
+    <div><dt>"Odds by luck alone"</dt><dd>"1 in {@progress.dream.odds}"</dd></div>
+  </dl>
+  <p class="aside">"Choose a move on the map to look back, or to try another way from there."</p>
+  <div class="row">
+    <button class="primary" autofocus on.click={game.open_night(game.night + 1)}>
+      "On to night {game.night + 1}"
+    </button>
+  </div>
 }

@@ -32,6 +32,16 @@ pub fn Diary.write(edit self, night: Night, entry: Entry) -> Bool {
   true
 }
 
+// The chosen nights, the stray ones that have been visited, and one stray night that hasn't.
+pub fn Diary.nights_on_offer(self) -> List<Night> {
+  var offered = Set.of(List.filled_by(nights.chosen_count, index => Night(index + 1)))
+  for night in @entries.keys() + [@latest] { offered.add(night) }
+  var fresh: Night = nights.chosen_count + 1
+  while offered.has(fresh) { fresh += 1 }
+  offered.add(fresh)
+  offered.keys().sorted()
+}
+
 pub fn replay(night: Night, deeds: [Deed]) -> Progress {
   var solver = Solver()
   var progress = Progress(nights.dream_for(night, edit solver))

@@ -28,7 +28,8 @@ spec fn leads_to(position: Position, turn: Turn, next: Position) -> Bool {
   between.can_move(reply) and next == between.after(reply) and can_win(next) == can_win(between)
 }
 
-pub type Dream { pub readonly moments: List<Moment> }
+// Random moves win this dream about one time in `odds`.
+pub type Dream { pub readonly moments: List<Moment>, pub readonly odds: Int }
   // Every dream starts from a position that the player can win.
   claim @moments.size > 0 and @moments[start].turn is none
   claim can_win(@moments[start].position) and not @moments[start].position.is_over()
@@ -48,7 +49,8 @@ pub fn begin(position: Position, edit solver: Solver) -> Dream? {
 
   if position.turn != :sleepers or position.is_over() { return none }
   if not solver.is_winnable(position) { return none }
-  Dream { moments: [Moment { position, turn: none, is_winnable: true }] }
+  odds = (1.0 / solver.outcome(position).luck).round().to_int_clamped(1, Int.max_value())
+  Dream { moments: [Moment { position, turn: none, is_winnable: true }], odds }
 }
 
 pub fn Dream.has(self, id: Int) -> Bool { 0 <= id < @moments.size }

@@ -37,17 +37,15 @@ pub fn dream_for(night: Night, edit solver: Solver) -> Dream {
 
 const stray_height = 6
 
-// A dream that random moves win more often than this is too easy to be worth a night.
-const most_luck = 0.12
+// A dream that random moves win more often than one time in this many is too easy.
+const least_odds = 8
 
 fn stray_dream(night: Night, edit solver: Solver) -> Dream {
   var rng = random.new(night)
   loop {
     position = scatter(edit rng)
     found = dream.begin(position, edit solver) else continue
-    if solver.outcome(position).luck <= most_luck and beats_haste(position, edit solver) {
-      return found
-    }
+    if found.odds >= least_odds and beats_haste(position, edit solver) { return found }
   }
 }
 
