@@ -43,6 +43,8 @@ main {
 }
 
 main > header { grid-area: header; padding-top: 1.5rem }
+main > header .row { flex-wrap: nowrap; justify-content: space-between }
+main > header .icon { background: none; color: var(--linen) }
 h1 { margin: 0; font-size: 2rem; font-weight: 400; font-style: italic; letter-spacing: 0 }
 
 /* The stage keeps the canvas's shape, so that what lies over it can be placed by percentages. */

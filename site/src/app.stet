@@ -2,6 +2,7 @@ import ./calendar { Calendar }
 import ./game
 import ./map { DreamMap }
 import ./rules/stair { Step }
+import ./sound
 import ./stage { Backdrop, Stage }
 import ./story { Story }
 import ./theater
@@ -11,7 +12,7 @@ view Page() {
     <Backdrop/>
     <header>
       <h1>"The Step That Woke You"</h1>
-      <Calendar/>
+      <div class="row"><Calendar/><sound.Switch/></div>
     </header>
     <Stage/>
     <div class="side-panels"><Story/><DreamMap/></div>

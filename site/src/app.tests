@@ -63,3 +63,11 @@ test "a loss ends with a jolt, and the sky gives way to the bedroom wall" {
   wall = tab.color_at(css(".sky"), 20.0, 780.0)
   expect wall.r < wall.g and tab.count(css(".jolted")) == 0
 }
+
+test "the sound stays off once it's turned off" {
+  tab = open_game()
+  expect tab.attribute("Sound", "aria-pressed") == "true"
+  tab.click("Sound")
+  tab.reload()
+  expect tab.attribute("Sound", "aria-pressed") == "false"
+}

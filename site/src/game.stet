@@ -6,6 +6,7 @@ import ./rules/progress { Deed, Progress }
 import ./rules/refutation { Refutation }
 import ./rules/solver { Solver }
 import ./rules/stair { Position, Step }
+import ./sound
 import ./theater
 
 // What the stair and the story are showing: the race as it stands, one of the moves so far, or the
@@ -89,7 +90,12 @@ fn race(from: Step) {
   before = @progress.position()
   next = record(:play(from)) else return load(@night)
   await theater.play_turn(before, from, next.dream.turn(next.here).reply)
-  if next.position().winner() == :shadows { await theater.collapse(next.position()) }
+  match next.position().winner() {
+    some(:shadows) => await theater.collapse(next.position())
+    some(:sleepers) => sound.sunrise()
+    none => {}
+  }
+
   show(next)
   theater.clear()
 }

@@ -3,9 +3,11 @@ import ./paint/brush
 import ./paint/route { Arrow }
 import ./paint/scene { Motion }
 import ./rules/stair { Position, Step }
+import ./sound
 
 const hop_ms = 270.0
 const collapse_ms = 1300.0
+const calm_move = 700ms
 const breath = 220ms
 
 pub data Frame { position: Position, motion: Motion = :still, arrow: Arrow? = none }
@@ -23,11 +25,13 @@ pub fn play_turn(position: Position, move: Step, reply: Step?) {
 }
 
 fn walk(position: Position, from: Step) {
+  steps = route.footfalls(position, from)
+  length_ms = if wants_calm() { F64(calm_move.ms()) } else { 150.0 + hop_ms * F64(steps.size) }
+  sound.footsteps(position.turn, steps, length_ms / 1000.0 / F64(steps.size))
   if wants_calm() {
     @playing = Frame { position, arrow: Arrow { from, color: brush.moonlight } }
-    await sleep(700ms)
+    await sleep(calm_move)
   } else {
-    length_ms = 150.0 + hop_ms * F64(route.footfalls(position, from).size)
     await run(position, :walking(from, 0.0), length_ms)
   }
 
@@ -38,6 +42,7 @@ fn walk(position: Position, from: Step) {
 pub fn collapse(position: Position) {
   await sleep(breath)
   if not wants_calm() { await run(position, :falling(0.0), collapse_ms) }
+  sound.thud()
   jolt()
 }
 
