@@ -174,5 +174,9 @@ h1 { margin: 0; font-size: 2rem; font-weight: 400; font-style: italic; letter-sp
 
   main > header { padding-top: 0.75rem }
   h1 { font-size: 1.4rem }
+  .panel { gap: 0.5rem; padding: 0.9rem }
+  .story { min-height: 17rem }
+  .story h2 { font-size: 1.35rem }
+  .moves { gap: 0.25rem }
   .stage { position: relative; width: min(100%, 62dvh * 640 / 760) }
 }

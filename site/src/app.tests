@@ -1,5 +1,5 @@
 import test_tabs { becomes_true, css, wait }
-import ./helpers { headline, open_game, play, settle, stair }
+import ./helpers { headline, lose, open_game, play, settle, stair }
 
 with test_tabs
 
@@ -70,4 +70,10 @@ test "the sound stays off once it's turned off" {
   tab.click("Sound")
   tab.reload()
   expect tab.attribute("Sound", "aria-pressed") == "false"
+}
+
+test "nothing that's pressed at random breaks the page, from a loss onward" {
+  set_time_limit(120s)
+  tab = lose()
+  tab.run_random_steps(60)
 }

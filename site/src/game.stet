@@ -56,6 +56,7 @@ pub fn move(from: Step) {
 
 pub fn show_refutation(id: Int) {
   interrupt()
+  show_stair()
   perform(:refute(id, @progress.dream.before(id), @progress.dream.turn(id).move))
 }
 
@@ -120,6 +121,7 @@ fn record(deed: Deed) -> Progress? {
 
 pub fn open_night(chosen: Night) {
   interrupt()
+  show_stair()
   @saved.change(it => it.latest = chosen)
   load(chosen)
 }
@@ -180,5 +182,9 @@ pub fn give_up() { show(record(:give_up) else return load(@night)) }
 // Goes back into the dream, to just before this move.
 pub fn resume(id: Int) {
   interrupt()
+  show_stair()
   show(record(:resume(@progress.dream.turn(id).parent)) else return load(@night))
 }
+
+// On a phone, the stair may have been scrolled away to reach a button.
+pub fn show_stair() { Window.scroll_into_view("stair") }

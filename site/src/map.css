@@ -2,7 +2,7 @@
 header { display: flex; justify-content: space-between; align-items: baseline }
 h2 { margin: 0 }
 
-.scroller { flex: 1 1 8rem; min-height: 8rem; margin-inline: -0.5rem; overflow: auto }
+.scroller { flex: 1 1 8rem; min-height: 8rem; margin: -0.4rem -0.5rem 0; padding-top: 0.4rem; overflow: auto }
 .scroller > p { padding: 0.25rem 0.75rem }
 .chart { position: relative }
 

@@ -73,7 +73,10 @@ view Move(spot: Spot, columns: Int) {
     disabled={not game.can_recall(spot.id)}
     style.left="{across(F64(spot.column), columns)}%"
     style.top="{down(spot.row)}px"
-    on.click={game.recall(spot.id)}
+    on.click={
+      game.recall(spot.id)
+      game.show_stair()
+    }
   >
     "{@progress.dream.turn(spot.id).move}"
   </button>

@@ -11,7 +11,9 @@ pub view Guessing(id: Int) {
 
   <p class="eyebrow">"You jolt awake"</p>
   <h2>"Which step woke you?"</h2>
-  <p class="aside">"The race was yours until one move threw it away. Look back through them."</p>
+  <p class="aside wide-only">
+    "The race was yours until one move threw it away. Look back through them."
+  </p>
   <Moves chosen={id}/>
   <p class="reading">
     match @progress.told.get(id) {

@@ -55,14 +55,14 @@ pub fn invitation(pen: Pen, strength: F64) {
   glow(pen, Point {}, 200.0, candlelight, 0.5 * strength, flatness: 3.6)
 }
 
-// A tag on the front of a step.
+// A tag on the front of a step, at the end that the heads on the next step don't reach.
 pub fn label(pen: Pen, text: Str, color: brush.Color) {
-  stroke(pen, "M -20 22 H 8", color.css(), 21.0)
-  brush.write(pen, text, -6.0, 22.5, 14, "#33203c")
+  stroke(pen, "M -124 20 H -94", color.css(), 24.0)
+  brush.write(pen, text, -109.0, 20.5, 17, "#33203c")
 }
 
 pub fn number(pen: Pen, step: Int) {
-  brush.write(pen, "{step}", -160.0, 12.0, 17, "rgb(235 230 255 / 0.85)")
+  brush.write(pen, "{step}", -160.0, 14.0, 19, "rgb(235 230 255 / 0.85)")
 }
 
 // The rail that ties the floating steps together. Unlike the rest, it's placed by the layout.
