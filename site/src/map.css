@@ -1,8 +1,8 @@
-.map { flex: 1; max-height: 30rem }
+.map { min-height: 15rem }
 header { display: flex; justify-content: space-between; align-items: baseline }
 h2 { margin: 0 }
 
-.scroller { flex: 1 1 8rem; min-height: 8rem; margin: -0.4rem -0.5rem 0; padding-top: 0.4rem; overflow: auto }
+.scroller { flex: 1 0 auto; margin: -0.5rem; padding-block: 0.5rem; overflow-x: auto }
 .scroller > p { padding: 0.25rem 0.75rem }
 .chart { position: relative }
 

@@ -5,7 +5,7 @@ import ./rules/chart { Spot }
 import ./rules/dream { Verdict }
 import ./words
 
-const row_height = 38
+const row_height = 34
 const least_column_width = 30
 
 pub view DreamMap() {
