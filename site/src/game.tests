@@ -47,4 +47,12 @@ test "the game goes on when nothing can be saved, or what's saved is damaged" {
   tab.set_storage_full(true)
   play(tab, [4, 4])
   expect stair(tab) == before_the_slip
+
+  // What couldn't be saved still lasts for the visit.
+  for number in [2, 1] {
+    tab.click(css(".night"))
+    tab.click(css(".nights button:nth-of-type({number})"))
+  }
+
+  expect stair(tab) == before_the_slip
 }

@@ -60,7 +60,7 @@ view Morning() {
   </p>
   <dl class="tally">
     <div><dt>"Jolts tonight"</dt><dd>"{@progress.jolts()}"</dd></div>
-    <div><dt>"Odds by luck alone"</dt><dd>"1 in {@progress.dream.odds}"</dd></div>
+    <div><dt>"Random moves win about"</dt><dd>"1 in {@progress.dream.odds}"</dd></div>
   </dl>
   <p class="aside">"Choose a move on the map to look back, or to try another way from there."</p>
   <div class="row">

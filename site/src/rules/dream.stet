@@ -141,11 +141,19 @@ pub fn Dream.verdict(self, id: Int) -> Verdict {
   if @moments[id].is_winnable { :held } else { :missed }
 }
 
+// Whether a move is on the way from the start to a moment.
+spec fn Dream.passes_through(self, id: Int, move: Int) -> Bool {
+  decreases id
+
+  id != start and @has(id) and (id == move or @passes_through(@turn(id).parent, move))
+}
+
 // The move that threw the race away on the way to this moment, if one did.
 pub fn Dream.missed_step(self, id: Int) -> Int? {
   require @has(id)
   claim (result is none) == can_win(@position(id))
   claim if result is some(missed) { start < missed <= id and @is_true(missed, :missed) }
+  claim if result is some(missed) { @passes_through(id, missed) }
   claim terminates
   decreases id
 

@@ -152,6 +152,7 @@ pub fn Progress.allows(self, deed: Deed) -> Bool {
 // Does the deed if it's allowed, and otherwise nothing.
 pub fn Progress.apply(edit self, deed: Deed, edit solver: Solver) {
   claim keeps_branches(old @dream, @dream)
+  claim if deed is :play(_) and not @position().is_over() { identical(@told, old @told) }
   claim (old self).allows(deed) or identical(self, old self)
   claim if deed is :resume(id) and (old self).allows(deed) {
     @position() == (old @dream).position(id)
