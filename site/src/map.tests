@@ -40,6 +40,7 @@ test "each resumed dream adds a branch, and the earlier ones stay" {
   expect tab.count(role(:img, "Jolted awake")) == 2
     and tab.count(role(:img, "Slept till morning")) == 1
 
+  expect tab.count(css(".chart path.walked")) == 6 and tab.count(css(".chart > svg path")) == 12
   boxes = tab.bounding_boxes(css(".chart button"))
   expect boxes[2].x == boxes[5].x and boxes[6].x == boxes[9].x
   expect boxes[0].y == boxes[4].y < boxes[5].y < boxes[9].y

@@ -52,6 +52,33 @@ test "only a slip that's been found has a red tag" {
   expect tags.map(color => (color.r, color.g, color.b)) == [(255, 112, 120), (255, 214, 140)]
 }
 
+// Which pixels are ink, along a line through the digit on step 3's tag.
+fn digit(tab: BrowserTab) -> List<Bool> {
+  wait(1s)
+  List.filled_by(8, i => tab.color_at(css("#stair"), 162.0 + 2.0 * F64(i), 275.0).r < 150)
+}
+
+test "a tag's number changes when a shadow joins the landing, and not before" {
+  tab = open_game()
+  tab.resize(1280, 760)
+  alone = digit(tab)
+  play(tab, [4, 4])
+  expect digit(tab) == alone
+  play(tab, [2])
+  expect digit(tab) != alone
+}
+
+test "the missed step's figure is ringed in red, and its ghost stands where it went" {
+  tab = open_game()
+  tab.resize(1280, 760)
+  play(tab, [3, 4, 2, 4])
+  guess(tab, 1)
+  wait(1s)
+  ring = tab.color_at(css("#stair"), 262.0, 259.0)
+  expect (ring.r, ring.g, ring.b) == (255, 112, 120)
+  expect 100 < tab.color_at(css("#stair"), 311.0, 351.0).a < 255
+}
+
 test "on a phone, the page fits, and a tap on a figure moves from its step" {
   tab = open_game()
   tab.resize(360, 740)
