@@ -1,12 +1,7 @@
-import test_tabs { BrowserTab, css, wait }
-import ./helpers { headline, lose, map_moves, open_game, play, settle, stair }
+import test_tabs { css, wait }
+import ./helpers { go_to_night, headline, lose, map_moves, open_game, play, settle, stair }
 
 with test_tabs
-
-fn go_to_night(tab: BrowserTab, night: Int) {
-  tab.click(css(".night"))
-  tab.click(css(".nights button:nth-of-type({night})"))
-}
 
 test "each night keeps its own map, and the list says how each stands" {
   tab = lose()

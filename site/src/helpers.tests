@@ -2,10 +2,11 @@ import test_tabs { BrowserTab, css, open_blank_tab, wait }
 
 // Painting is most of what these tests cost, so the page gets few frames, and unless a test is
 // about motion, it's asked to keep still.
-pub fn open_game(is_calm: Bool = true, browser: Str = "tab") -> BrowserTab {
+pub fn open_game(is_calm: Bool = true, browser: Str = "tab", diary: Str? = none) -> BrowserTab {
   tab = open_blank_tab(browser: browser)
   tab.set_reduced_motion(is_calm)
   tab.set_frame_rate(1)
+  if diary is some(text) { tab.store(:local, "diary", text) }
   tab.visit("/")
   tab
 }
@@ -18,6 +19,11 @@ pub fn play(tab: BrowserTab, moves: [Int]) {
     tab.press("{from}")
     settle()
   }
+}
+
+pub fn go_to_night(tab: BrowserTab, night: Int) {
+  tab.click(css(".night"))
+  tab.click(css(".nights button:nth-of-type({night})"))
 }
 
 pub fn stair(tab: BrowserTab) -> Text { tab.name_of(css("#stair")) }
