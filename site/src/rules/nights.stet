@@ -49,10 +49,12 @@ fn stray_dream(night: Night, edit solver: Solver) -> Dream {
   }
 }
 
+// Saved maps depend on these draws. Stet promises that `float` and `below` give the same numbers in
+// every release, and doesn't promise that of `chance` or `between`.
 fn scatter(edit rng: random.Rng) -> Position {
   var treads = [Tread.gone; top_step + 1]
   for step in bed..=stray_height {
-    treads[step] = if bed < step < stray_height and rng.chance(0.5) { :mist } else { :stone }
+    treads[step] = if bed < step < stray_height and rng.float() < 0.5 { :mist } else { :stone }
   }
 
   stair.set_up(scatter_trio(edit rng), scatter_trio(edit rng), treads, :sleepers)
@@ -60,7 +62,7 @@ fn scatter(edit rng: random.Rng) -> Position {
 }
 
 fn scatter_trio(edit rng: random.Rng) -> Trio {
-  steps = List.filled_by(3, _ => Step(rng.between(2, stray_height)))
+  steps = List.filled_by(3, _ => Step(2 + rng.below(stray_height - 1)))
   Trio.of(steps[0], steps[1], steps[2])
 }
 
