@@ -21,7 +21,7 @@ pub fn Subject.move(self) -> Int? {
   }
 }
 
-live saved = storage.slot("diary", Diary {}, on.outside_change: catch_up())
+live saved = storage.slot("diary", Diary {}, from_text: diary.read, on.outside_change: catch_up())
 
 var solver = Solver()
 pub var night: Night = @saved.value.latest
@@ -112,7 +112,7 @@ fn refute(id: Int, position: Position, from: Step) {
 fn record(deed: Deed) -> Progress? {
   var next = @progress
   next.apply(deed, edit @solver)
-  entry = Entry { deeds: @deeds + [deed], jolts: next.jolts(), is_won: next.is_won() }
+  entry = Entry.of(@deeds + [deed], next)
   tonight = @night
   if not @saved.change(it => it.write(tonight, entry)) { return none }
   @deeds = entry.deeds

@@ -79,3 +79,31 @@ test "the game goes on when nothing can be saved, or what's saved is damaged" {
   for number in [2, 1] { go_to_night(tab, number) }
   expect stair(tab) == before_the_slip
 }
+
+test "damage to one night costs no other, and the damaged text is set aside" {
+  damaged = `{"latest":1,"entries":[[1,{"deeds":[{"play":4}]}],[2,{"deeds":[{"hop":4}]}]]}`
+  tab = open_game(diary: damaged)
+  expect map_moves(tab) == "4?"
+  play(tab, [4, 3])
+  tab.reload()
+  expect map_moves(tab) == "4? 4? 3?" and tab.stored(:local, "diary.replaced") == damaged
+}
+
+test "text that's no diary at all is set aside too, and the open night is saved afresh" {
+  tab = open_game()
+  play(tab, [4])
+  tab.store(:local, "diary", "not a diary")
+  play(tab, [4])
+  tab.reload()
+  expect map_moves(tab) == "4? 4?" and tab.stored(:local, "diary.unread") == "not a diary"
+}
+
+test "a night's number that's out of range costs no map" {
+  tab = open_game()
+  for latest in ["0", "9223372036854775807"] {
+    tab.store(:local, "diary", `{"latest":` + latest + `,"entries":[[1,{"deeds":[{"play":4}]}]]}`)
+    tab.reload()
+    go_to_night(tab, 1)
+    expect map_moves(tab) == "4?"
+  }
+}

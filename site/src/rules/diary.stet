@@ -7,6 +7,11 @@ import ./solver { Solver }
 
 // `jolts` and `is_won` are there so that the nights can be listed without solving them all.
 pub data Entry { deeds: List<Deed> = [], jolts: Int = 0, is_won: Bool = false }
+Entry is Json
+
+pub fn Entry.of(take deeds: List<Deed>, progress: Progress) -> Entry {
+  Entry { deeds, jolts: progress.jolts(), is_won: progress.is_won() }
+}
 
 pub data Diary { latest: Night = 1, entries: Map<Night, Entry> = Map() }
 pub Diary is Json
@@ -47,4 +52,41 @@ pub fn replay(night: Night, deeds: [Deed]) -> Progress {
   var progress = Progress(nights.dream_for(night, edit solver))
   for deed in deeds { progress.apply(deed, edit solver) }
   progress
+}
+
+// Reads a saved diary, or as much as can be read of a damaged one, so that damage to one night
+// costs no other.
+pub fn read(text: Str) -> Diary? {
+  claim if json.try_decode<Diary>(text) is some(whole) { result == whole }
+
+  json.try_decode<Diary>(text) else salvage(text)
+}
+
+fn salvage(text: Str) -> Diary? {
+  lenient = json.Options { allow_duplicates: true, keep_deeper_raw: true }
+  saved = json.parse_with(text, lenient) catch _ { return none }
+  var diary = Diary {}
+  for pair in try saved.at("entries").as_list() {
+    night = read_night(pair.item(0)) else continue
+    entry = pair.item(1).decode<Entry>() catch _ { mend(night, pair.item(1)) }
+
+    // If a night is there twice, this keeps the first, unless the second goes on from it.
+    _ = diary.write(night, entry)
+  }
+
+  if read_night(saved.at("latest")) is some(night) { diary.latest = night }
+  diary
+}
+
+fn read_night(saved: json.Node) -> Night? { Night.of(try saved.as_int()) }
+
+// Keeps the deeds before the first that can't be read. Any after it were done from an unknown
+// position.
+fn mend(night: Night, entry: json.Node) -> Entry {
+  var deeds = List<Deed>()
+  for item in entry.at("deeds").as_list() else json.no_items {
+    deeds.push(item.decode<Deed>() catch _ { break })
+  }
+
+  Entry.of(deeds, replay(night, deeds))
 }
