@@ -1,11 +1,32 @@
 import ./calendar { Calendar }
 import ./game
 import ./map { DreamMap }
+import ./rules/diary
+import ./rules/dream { Dream }
+import ./rules/progress { Progress }
+import ./rules/refutation { Refutation }
+import ./rules/solver { Solver }
 import ./rules/stair { Step }
 import ./sound
 import ./stage { Backdrop, Stage }
 import ./story { Story }
 import ./theater
+
+// The page keeps quiet because it doesn't know. Whatever a view, a drawing or a sound calls, at any
+// depth, it reaches the solver and the verdicts only by starting a dream, doing a deed, or refuting
+// a missed step that's been found.
+claim never uses Solver.outcome except [
+  diary.replay,
+  Progress.apply,
+  refutation.of_missed_step,
+  Refutation.after,
+]
+
+claim never uses Dream.verdict except [Progress.apply]
+claim never uses Dream.missed_step except [Progress.apply]
+
+// Nor may it try deeds out on the side, to see what it would be told.
+claim never uses Progress.apply except [game.record, diary.replay]
 
 view Page() {
   <main class="dark" class.jolted={theater.jolt.running} on.keydown={press(event)}>

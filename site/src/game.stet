@@ -5,7 +5,7 @@ import ./rules/nights { Night }
 import ./rules/progress { Deed, Progress }
 import ./rules/refutation { Refutation }
 import ./rules/solver { Solver }
-import ./rules/stair { Position, Step }
+import ./rules/stair { Step }
 import ./sound
 import ./theater
 
@@ -49,31 +49,32 @@ pub live choices: List<Step> = if @is_busy or @subject is :memory(_) {
 pub fn move(from: Step) {
   if not @choices.has(from) { return }
   match @subject {
-    :refuting(id, line) => perform(:refute(id, line.position, from))
+    :refuting(id, line) => perform(:refute(id, line.after(from, edit @solver)))
     else => perform(:race(from))
   }
 }
 
 pub fn show_refutation(id: Int) {
+  line = refutation.of_missed_step(@progress, id, edit @solver) else return
   interrupt()
   show_stair()
-  perform(:refute(id, @progress.dream.before(id), @progress.dream.turn(id).move))
+  perform(:refute(id, line))
 }
 
 pub fn play_out() { perform(:play_out) }
 
 // All that takes time on the stair goes through one action, so that no two things overlap.
-type Cue = race(from: Step) | refute(id: Int, position: Position, from: Step) | play_out
+type Cue = race(from: Step) | refute(id: Int, line: Refutation) | play_out
 
 action perform(cue: Cue) {
   skip if running
 
   match cue {
     :race(from) => await race(from)
-    :refute(id, position, from) => await refute(id, position, from)
+    :refute(id, line) => await refute(id, line)
     :play_out => {
       while @subject is :refuting(id, line) and line.stubbornest() is some(from) {
-        await refute(id, line.position, from)
+        await refute(id, line.after(from, edit @solver))
         await sleep(400ms)
       }
     }
@@ -101,9 +102,8 @@ fn race(from: Step) {
   theater.clear()
 }
 
-fn refute(id: Int, position: Position, from: Step) {
-  line = refutation.refute(position, from, edit @solver) else panic("only a losing move is refuted")
-  await theater.play_turn(position, from, line.reply)
+fn refute(id: Int, line: Refutation) {
+  await theater.play_turn(line.before, line.move, line.reply)
   @subject = :refuting(id, line)
   theater.clear()
 }

@@ -33,8 +33,7 @@ pub fn Progress.path(self) -> List<Int> { @dream.path(@here) }
 pub fn Progress.found_step(self) -> Int? {
   claim if result is some(id) { @told.get(id) == :missed }
 
-  missed = try @dream.missed_step(@here)
-  if @told.has(missed) { missed } else { none }
+  @path().first_where(id => @told.get(id) == :missed)
 }
 
 pub fn Progress.phase(self) -> Phase {

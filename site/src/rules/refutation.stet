@@ -1,5 +1,6 @@
 // Shows why a move loses: the shadows' answer to it, and what becomes of every try after that.
 import ./dream { can_win }
+import ./progress { Progress }
 import ./solver { Solver }
 import ./stair { Position, Step }
 
@@ -15,14 +16,35 @@ pub type Refutation {
 }
   claim @before.can_move(@move) and @before.after(@move).can_move(@reply)
   claim @position == @before.after(@move).after(@reply) and not can_win(@position)
+  claim @before.turn == :sleepers
   // No move is left out, and none of them saves the race.
   claim @tries.map(it => it.move) == @position.moves()
   claim every it in @tries {
     @position.can_move(it.move) and not can_win(@position.after(it.move))
   }
 
+// Gives none unless the player has been told that this move is a missed step. So asking for a
+// refutation can't give a slip away.
+pub fn of_missed_step(progress: Progress, id: Int, edit solver: Solver) -> Refutation? {
+  claim (result is not none) == (progress.told.get(id) == :missed)
+  claim if result is some(found) {
+    found.before == progress.dream.before(id) and found.move == progress.dream.turn(id).move
+  }
+
+  if progress.told.get(id) != :missed { return none }
+  refute(progress.dream.before(id), progress.dream.turn(id).move, edit solver)
+}
+
+// The refutation of one of its tries.
+pub fn Refutation.after(self, from: Step, edit solver: Solver) -> Refutation {
+  require @position.can_move(from)
+  claim result.before == @position and result.move == from
+
+  refute(@position, from, edit solver) else panic("every try loses")
+}
+
 // Gives none unless it's a move of the player's after which they can't win.
-pub fn refute(before: Position, move: Step, edit solver: Solver) -> Refutation? {
+fn refute(before: Position, move: Step, edit solver: Solver) -> Refutation? {
   claim (result is not none)
     == (before.turn == :sleepers and before.can_move(move) and not can_win(before.after(move)))
   claim if result is some(found) { found.before == before and found.move == move }

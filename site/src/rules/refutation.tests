@@ -1,4 +1,6 @@
+import ./diary
 import ./helpers { at }
+import ./progress { Deed }
 
 test "a move that keeps the win has no refutation" {
   var solver = Solver()
@@ -22,4 +24,14 @@ test "holding out takes as many of the shadows' moves as the try said" {
   }
 
   expect line.position.winner() == :shadows
+}
+
+test "a slip has no refutation until it's been found" {
+  var solver = Solver()
+  loss: List<Deed> = [:play(4), :play(4), :play(3), :play(2), :play(2)]
+  expect of_missed_step(diary.replay(1, loss[..3]), 3, edit solver) is none
+  expect of_missed_step(diary.replay(1, loss), 3, edit solver) is none
+  found = diary.replay(1, loss + [:guess(3)])
+  expect of_missed_step(found, 3, edit solver)?.move == 3
+  expect of_missed_step(found, 4, edit solver) is none
 }
