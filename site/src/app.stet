@@ -7,10 +7,12 @@ import ./rules/progress { Progress }
 import ./rules/refutation { Refutation }
 import ./rules/solver { Solver }
 import ./rules/stair { Step }
-import ./sound
+import ./sound { BrowserSpeaker, Speaker }
 import ./stage { Backdrop, Stage }
 import ./story { Story }
 import ./theater
+
+with Speaker = BrowserSpeaker {}
 
 // The page keeps quiet because it doesn't know. Whatever a view, a drawing or a sound calls, at any
 // depth, it reaches the solver and the verdicts only by starting a dream, doing a deed, or refuting

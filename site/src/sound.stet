@@ -40,7 +40,23 @@ pub fn sunrise() {
 }
 
 fn ring(pitch: F64, delay: F64, length: F64, loudness: F64) {
-  if not @is_on.value { return }
+  if @is_on.value { Speaker.ring(pitch, delay, length, loudness) }
+}
+
+// Every note goes through here, so that a test can listen.
+pub port Speaker {
+  ring(pitch: F64, delay: F64, length: F64, loudness: F64)
+}
+
+pub data BrowserSpeaker {}
+
+pub BrowserSpeaker is Speaker {
+  fn ring(self, pitch: F64, delay: F64, length: F64, loudness: F64) {
+    chime(pitch, delay, length, loudness)
+  }
+}
+
+fn chime(pitch: F64, delay: F64, length: F64, loudness: F64) {
   if @audio is none and window.supports("AudioContext") { @audio = AudioContext() }
   context = @audio else return
   begins = context.current_time + delay
