@@ -1,27 +1,54 @@
-import test_tabs { BrowserTab, css, wait }
-import ./helpers { guess, lose, open_game, play }
+import test_tabs { BoundingBox, BrowserTab, TestColor, css, wait }
+import ./helpers { go_to_night, guess, headline, lose, open_game, play, settle }
+import ./rules/dream
+import ./rules/helpers as sketches { sketch_of }
+import ./rules/nights { Night }
+import ./rules/solver { Solver }
+import ./rules/stair { Position, bed }
 
 with test_tabs
 
-// The middle of each of the first night's steps, from the top, in a window that's 760 high.
-const centers = [(236.0, 124.0), (291.0, 252.0), (341.0, 380.0), (382.0, 508.0)]
+// The middle of each step, from the top, in a window that's 760 high. These are written out, so
+// that they don't share a mistake with the layout.
+table centers(height: Int) -> List<(Int, Int)> {
+  4    => [(236, 124), (291, 252), (341, 380), (382, 508)]
+  5    => [(236, 100), (281, 207), (322, 314), (358, 422), (388, 529)]
+  6    => [(236, 100), (274, 189), (309, 279), (341, 368), (369, 457), (393, 547)]
+  else => [(236, 100), (268, 177), (299, 253), (327, 330), (353, 406), (376, 483), (396, 559)]
+}
 
-// Reads the first night's stair back from the canvas's pixels, as a sketch.
-fn painted(tab: BrowserTab) -> Text {
+table scale(height: Int) -> F64 {
+  4..=5 => 1.22
+  6     => 1.09
+  else  => 0.93
+}
+
+// A point that's some way from the middle of a step, before the step is scaled.
+fn spot(height: Int, step: Int, right: F64, down: F64) -> (F64, F64) {
+  (x, y) = centers(height)[height - step]
+  (F64(x) + right * scale(height), F64(y) + down * scale(height))
+}
+
+fn pixel(tab: BrowserTab, point: (F64, F64)) -> TestColor {
+  tab.color_at(css("#stair"), point.0, point.1)
+}
+
+// Reads the stair back from the canvas's pixels, as a sketch.
+fn painted(tab: BrowserTab, height: Int = 4) -> Text {
   tab.resize(1280, 760)
   wait(1s)
   var steps = List<Text>()
-  for (x, y) in centers {
-    opacity = tab.color_at(css("#stair"), x + 130.0, y).a
-    var step = if opacity == 255 { "=" } else if opacity > 80 { "~" } else { "." }
-    for offset in [-132.0, -80.0, -29.0, 29.0, 80.0, 132.0] {
-      color = tab.color_at(css("#stair"), x + offset, y - 29.0)
+  for step in reverse 1..=height {
+    opacity = pixel(tab, spot(height, step, 106.5, 0.0)).a
+    var word = if opacity == 255 { "=" } else if opacity > 80 { "~" } else { "." }
+    for right in [-108.0, -66.0, -24.0, 24.0, 66.0, 108.0] {
+      color = pixel(tab, spot(height, step, right, -24.0))
       if color.a == 255 {
-        step += if color.r > 200 { "w" } else { "s" }
+        word += if color.r > 200 { "w" } else { "s" }
       }
     }
 
-    steps.push(step)
+    steps.push(word)
   }
 
   var in_bed = "|"
@@ -43,12 +70,77 @@ test "the canvas shows each figure and step where the rules have them" {
   expect painted(tab) == "= . =wws ~s |ws"
 }
 
+fn sketch_with_bed(position: Position, height: Int) -> Text {
+  sleepers = "w".repeat(position.sleepers.count_on(bed))
+  "{sketch_of(position, height: height)} |{sleepers}{"s".repeat(position.shadows.count_on(bed))}"
+}
+
+// Each click area, by the step that its label names, in the canvas's own coordinates.
+fn click_areas(tab: BrowserTab) -> Map<Int, BoundingBox> {
+  canvas = tab.bounding_box(css("#stair"))
+  var areas = Map<Int, BoundingBox>()
+  for index, box in tab.bounding_boxes(css(".landing")) {
+    label = tab.name_of(css(".landing:nth-of-type({index + 1})"))
+    step = label.words().list()[3].to_int() else panic("it reads \"Move from step 4 to …\"")
+    areas[step] = BoundingBox { ..box, x: box.x - canvas.x, y: box.y - canvas.y }
+  }
+
+  areas
+}
+
+test "on a stair of each height, a race is drawn as it stands, and is won by clicking the figures" {
+  set_time_limit(120s)
+  (night, height) = each((1, 4), (7, 5), (13, 6), (10, 7))
+  tab = open_game(diary: "\{\"latest\":{night}}")
+  var solver = Solver()
+  var position = nights.dream_for(night, edit solver).position(dream.start)
+  while not position.is_over() {
+    expect painted(tab, height: height) == sketch_with_bed(position, height)
+
+    // A step's area reaches from its tag to the furthest head, and there's none without a move.
+    areas = click_areas(tab)
+    for step in 1..=height {
+      for (x, y) in [spot(height, step, -124.0, 20.0), spot(height, step, 108.0, -48.0)] {
+        dot = BoundingBox { x, y, width: 0.1, height: 0.1 }
+        expect areas.keys().filter(key => areas[key].overlaps(dot))
+          == position.moves().filter(from => from == step).map(from => Int(from))
+      }
+    }
+
+    from = solver.best_move(position)
+    (x, y) = spot(height, from, -24.0, -24.0)
+    tab.point_at(css(".stage"), x, y)
+    tab.pointer_down()
+    tab.pointer_up()
+    tab.hover(css("h1"))
+    settle()
+    position = position.after(from)
+    if not position.is_over() { position = position.after(solver.best_move(position)) }
+  }
+
+  expect painted(tab, height: height) == sketch_with_bed(position, height)
+  expect headline(tab) == "You sleep till morning."
+}
+
+test "the stair is drawn afresh for each chosen night, whatever came before it" {
+  set_time_limit(120s)
+  tab = open_game()
+  for index, height in [4, 5, 5, 5, 6, 6, 5, 6, 7, 7, 7, 7] {
+    night = Night(index + 1)
+    go_to_night(tab, night)
+    tab.hover(css("h1"))
+    var solver = Solver()
+    position = nights.dream_for(night, edit solver).position(dream.start)
+    expect painted(tab, height: height) == sketch_with_bed(position, height)
+  }
+}
+
 test "only a slip that's been found has a red tag" {
   tab = lose()
   guess(tab, 3)
   tab.click("Resume the dream here")
   expect painted(tab) == "=s ~w =w ~s |ws"
-  tags = centers[1..3].map(((x, y)) => tab.color_at(css("#stair"), x - 158.0, y + 24.0))
+  tags = [3, 2].map(step => pixel(tab, spot(4, step, -129.5, 20.0)))
   expect tags.map(color => (color.r, color.g, color.b)) == [(255, 112, 120), (255, 214, 140)]
 }
 
@@ -84,8 +176,8 @@ test "on a phone, the page fits, and a tap on a figure moves from its step" {
   tab.resize(360, 740)
   expect not tab.overflows_horizontally(css("html"))
   stage = tab.bounding_box(css(".stage"))
-  scale = stage.width / 640.0
-  tab.finger_down(css(".stage"), 262.0 * scale, 225.0 * scale)
+  zoom = stage.width / 640.0
+  tab.finger_down(css(".stage"), 262.0 * zoom, 225.0 * zoom)
   tab.finger_up()
   wait(3s)
   expect tab.has_text(css(".reading"), "You go from step 3 to step 2")
