@@ -144,6 +144,46 @@ test "only a slip that's been found has a red tag" {
   expect tags.map(color => (color.r, color.g, color.b)) == [(255, 112, 120), (255, 214, 140)]
 }
 
+const candle = TestColor { r: 255, g: 214, b: 140, a: 255 }
+const red = TestColor { r: 255, g: 112, b: 120, a: 255 }
+
+// The color of the arrow's ring on the first night, round the outermost of a step's sleepwalkers.
+fn ring(tab: BrowserTab, step: Int, sleepers: Int = 1) -> TestColor {
+  wait(1s)
+  pixel(tab, spot(4, step, 18.0 - 42.0 * F64(sleepers), 6.0))
+}
+
+test "a slip has the same arrow, tags and sky as a sound move, until it's found" {
+  tab = open_game()
+  tab.resize(1280, 760)
+  play(tab, [4, 4])
+  sky = tab.color_at(css(".sky"), 20.0, 700.0)
+  tab.hover("Move from step 2 to step 1")
+  expect ring(tab, 2) == candle
+
+  // The slip as it's pointed at, and the lost race that follows it.
+  tab.hover("Move from step 3 to step 2")
+  expect ring(tab, 3) == candle
+  tab.hover(css("h1"))
+  always(() => tab.count(css(".jolted")) == 0, () => play(tab, [3]))
+  tab.hover("Move from step 2 to the bed")
+  expect ring(tab, 2, sleepers: 2) == candle
+  tab.hover(css("h1"))
+  wait(1s)
+  expect pixel(tab, spot(4, 2, -129.5, 20.0)) == candle
+  expect tab.color_at(css(".sky"), 20.0, 700.0) == sky
+
+  // The slip as it's recalled, in the race and while a guess is owed.
+  tab.click("Move 3, from step 3 to step 2")
+  expect ring(tab, 3) == candle
+  tab.click("Back to the race")
+  play(tab, [2, 2])
+  tab.click(css(".moves button:nth-of-type(3)"))
+  expect ring(tab, 3) == candle
+  tab.click("It was move 3")
+  expect ring(tab, 3) == red
+}
+
 // Which pixels are ink, along a line through the digit on step 3's tag.
 fn digit(tab: BrowserTab) -> List<Bool> {
   wait(1s)
@@ -165,9 +205,7 @@ test "the missed step's figure is ringed in red, and its ghost stands where it w
   tab.resize(1280, 760)
   play(tab, [3, 4, 2, 4])
   guess(tab, 1)
-  wait(1s)
-  ring = tab.color_at(css("#stair"), 262.0, 259.0)
-  expect (ring.r, ring.g, ring.b) == (255, 112, 120)
+  expect ring(tab, 3) == red
   expect 100 < tab.color_at(css("#stair"), 311.0, 351.0).a < 255
 }
 
