@@ -25,7 +25,6 @@ claim never uses Solver.outcome except [
 ]
 
 claim never uses Dream.verdict except [Progress.apply]
-claim never uses Dream.missed_step except [Progress.apply]
 
 // Nor may it try deeds out on the side, to see what it would be told.
 claim never uses Progress.apply except [game.record, diary.replay]

@@ -38,6 +38,12 @@ pub type Dream { pub readonly moments: List<Moment>, pub readonly odds: Int }
       and 0 <= turn.parent < id
       and leads_to(@moments[turn.parent].position, turn, @moments[id].position)
   }
+  claim every method { keeps_branches(old self, self) }
+
+pub spec fn keeps_branches(before: Dream, after: Dream) -> Bool {
+  before.moments.size <= after.moments.size
+    and every id in 0..before.moments.size { after.moments[id] == before.moments[id] }
+}
 
 // Gives none unless the player is to move, and can win.
 pub fn begin(position: Position, edit solver: Solver) -> Dream? {
@@ -110,6 +116,13 @@ pub fn Dream.path(self, id: Int) -> List<Int> {
     @turn(result[i]).parent == (if i == 0 { start } else { result[i - 1] })
   }
 
+  claim every step in result {
+    @turn(step).parent == start or result.has(@turn(step).parent)
+  }
+
+  // Every move before the missed step held, and every move after it came too late.
+  claim if @missed_step(id) is some(missed) { result.has(missed) }
+  claim every step in result { @is_true(step, verdict_by_place(step, @missed_step(id))) }
   claim terminates
   decreases id
 
@@ -141,24 +154,20 @@ pub fn Dream.verdict(self, id: Int) -> Verdict {
   if @moments[id].is_winnable { :held } else { :missed }
 }
 
-// Whether a move is on the way from the start to a moment.
-spec fn Dream.passes_through(self, id: Int, move: Int) -> Bool {
+// The move that threw the race away on the way to this moment, if one did.
+pub spec fn Dream.missed_step(self, id: Int) -> Int? {
+  claim (result is none) == (not @has(id) or can_win(@position(id)))
+  claim if result is some(missed) { start < missed <= id and @is_true(missed, :missed) }
   decreases id
 
-  id != start and @has(id) and (id == move or @passes_through(@turn(id).parent, move))
+  if not @has(id) or can_win(@position(id)) { return none }
+  @missed_step(@turn(id).parent) else id
 }
 
-// The move that threw the race away on the way to this moment, if one did.
-pub fn Dream.missed_step(self, id: Int) -> Int? {
-  require @has(id)
-  claim (result is none) == can_win(@position(id))
-  claim if result is some(missed) { start < missed <= id and @is_true(missed, :missed) }
-  claim if result is some(missed) { @passes_through(id, missed) }
-  claim terminates
-  decreases id
-
-  if @moments[id].is_winnable { return none }
-  @missed_step(@turn(id).parent) else id
+// Along one attempt, a later move has a larger id.
+spec fn verdict_by_place(id: Int, slip: Int?) -> Verdict {
+  missed = slip else return :held
+  if id < missed { :held } else if id == missed { :missed } else { :too_late }
 }
 
 // A lost race stays lost, so no attempt has a second missed step.

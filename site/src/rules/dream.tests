@@ -30,6 +30,6 @@ test "the missed step is the move that changed the result, and not the last one"
   expect dream.position(here).winner() == :shadows
   verdicts = dream.path(here).map(id => dream.verdict(id))
   expect verdicts == [:held, :held, :missed, :too_late, :too_late]
-  expect dream.missed_step(here) == 3
-  expect dream.missed_step(2) is none
+  claim dream.missed_step(here) == 3
+  claim dream.missed_step(2) is none
 }

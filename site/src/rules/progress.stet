@@ -1,6 +1,6 @@
 // The player's way through one dream: where they are, and what the page has told them so far.
 import json { Json }
-import ./dream { Dream, Verdict, can_win, start }
+import ./dream { Dream, Verdict, can_win, keeps_branches, start }
 import ./solver { Solver }
 import ./stair { Position, Step }
 
@@ -20,6 +20,15 @@ pub type Progress {
   claim every id, verdict in @told {
     id != start and @dream.has(id) and @dream.is_true(id, verdict)
   }
+  // Whoever is told that the race could be won before a move knows that of the way there too.
+  claim every id, verdict in @told {
+    verdict == :too_late or @dream.turn(id).parent == start or @told.has(@dream.turn(id).parent)
+  }
+  // Nothing changes or removes an earlier branch, or takes back what's been told.
+  claim every method { keeps_branches((old self).dream, @dream) }
+  claim every method {
+    every id, verdict in (old self).told { @told.get(id) == verdict }
+  }
 
 pub fn Progress.new(take dream: Dream) -> Progress {
   Progress { dream, here: start, told: Map(), guesses: 0 }
@@ -32,6 +41,8 @@ pub fn Progress.path(self) -> List<Int> { @dream.path(@here) }
 // The missed step of this attempt, once the player has found it.
 pub fn Progress.found_step(self) -> Int? {
   claim if result is some(id) { @told.get(id) == :missed }
+  claim result
+    == (if @dream.missed_step(@here) is some(id) and @told.has(id) { some(id) } else { none })
 
   @path().first_where(id => @told.get(id) == :missed)
 }
@@ -47,6 +58,9 @@ pub fn Progress.phase(self) -> Phase {
 // The moves that could still be the missed step, for all that the player has been told.
 pub fn Progress.suspects(self) -> List<Int> {
   claim every id in result { id != start and @dream.has(id) }
+
+  // While a guess is owed, the missed step is among them.
+  claim @phase() != :guessing or any id in result { @dream.is_true(id, :missed) }
 
   if @phase() != :guessing { return [] }
   @path().filter(id => not @told.has(id))
@@ -67,35 +81,58 @@ fn Progress.play(edit self, move: Step, edit solver: Solver) {
 
   // The page keeps quiet about a slip for as long as the race goes on.
   claim @position().is_over() or identical(@told, old @told)
+  claim @phase() != :guessing or identical(@told, old @told)
+  claim every id, verdict in @told { verdict != :missed or (old @told).has(id) }
 
   @here = @dream.grow(@here, move, edit solver)
   @guesses = 0
   if @phase() is :morning | :awake { @tell(@path()) }
 }
 
-pub spec fn keeps_branches(before: Dream, after: Dream) -> Bool {
-  before.moments.size <= after.moments.size
-    and every id in 0..before.moments.size { after.moments[id] == before.moments[id] }
-}
-
-// A wrong guess still narrows the search, since it clears every move on one side of it.
 fn Progress.guess(edit self, id: Int) {
   require @suspects().has(id)
   claim identical(@dream, old @dream) and @here == old @here
-
-  cleared = match @dream.verdict(id) {
-    :held => @path().filter(other => other <= id)
-    :missed => @path()
-    :too_late => @path().filter(other => other >= id)
+  claim @told.has(id)
+  claim if @dream.is_true(id, :missed) { @found_step() == id }
+  claim every other, verdict in @told {
+    verdict != :missed or (old @told).has(other) or other == id
   }
 
+  cleared = cleared_by(@dream, @here, id)
   @guesses += 1
   @tell(cleared)
+}
+
+// A wrong guess still narrows the search, since it clears every move on one side of it.
+fn cleared_by(dream: Dream, here: Int, guess: Int) -> List<Int> {
+  proved require dream.has(here) and dream.path(here).has(guess)
+  claim result.has(guess) and can_tell(dream, result)
+  claim every id in result { id == guess or not dream.is_true(id, :missed) }
+  claim if dream.is_true(guess, :missed) { dream.missed_step(here) == guess }
+
+  path = dream.path(here)
+  match dream.verdict(guess) {
+    :held => path.filter(id => id <= guess)
+    :missed => path
+    :too_late => path.filter(id => id >= guess)
+  }
+}
+
+// Whether these are all moves, and each that could still have won comes with the way to it.
+spec fn can_tell(dream: Dream, ids: [Int]) -> Bool {
+  every id in ids {
+    id != start
+      and dream.has(id)
+      and (dream.is_true(id, :too_late)
+        or dream.turn(id).parent == start
+        or ids.has(dream.turn(id).parent))
+  }
 }
 
 fn Progress.give_up(edit self) {
   require @phase() == :guessing
   claim identical(@dream, old @dream) and @here == old @here
+  claim @found_step() is not none
 
   @guesses = 0
   @tell(@path())
@@ -103,6 +140,9 @@ fn Progress.give_up(edit self) {
 
 fn Progress.tell(edit self, ids: [Int]) {
   require ids.all(id => id != start and @dream.has(id))
+  proved require can_tell(@dream, ids)
+  claim every id in ids { @told.has(id) }
+  claim every id, _ in @told { ids.has(id) or (old @told).has(id) }
   claim identical(self, Progress { ..old self, told: @told })
 
   for id in ids { @told[id] = @dream.verdict(id) }
@@ -112,6 +152,11 @@ fn Progress.tell(edit self, ids: [Int]) {
 // either start them from a lost race, or give a slip away.
 pub fn Progress.can_resume(self, id: Int) -> Bool {
   claim if result { @dream.has(id) and can_win(@dream.position(id)) }
+
+  // Unless a guess is owed, it resumes just before any missed step that's been found.
+  claim every missed, verdict in @told {
+    if verdict == :missed and @dream.turn(missed).parent == id { result == (@phase() != :guessing) }
+  }
 
   @phase() != :guessing
     and (id == start or @told.get(id) == :held)
@@ -156,6 +201,26 @@ pub fn Progress.apply(edit self, deed: Deed, edit solver: Solver) {
   claim if deed is :resume(id) and (old self).allows(deed) {
     @position() == (old @dream).position(id)
   }
+
+  // A legal move is played, from where the player was.
+  claim if deed is :play(move) and (old self).position().can_move(move) {
+    @here != start and @dream.turn(@here).parent == old @here and @dream.turn(@here).move == move
+  }
+
+  // A loss tells nothing while its missed step is still to be found.
+  claim if deed is :play(_) and @phase() == :guessing { identical(@told, old @told) }
+
+  // A missed step is given away only by guessing that very move, or by giving up.
+  claim every id, verdict in @told {
+    verdict != :missed or (old @told).has(id) or deed == :guess(id) or deed == :give_up
+  }
+
+  // Either of those ends the search.
+  claim if deed is :guess(id) and (old self).allows(deed) and @dream.is_true(id, :missed) {
+    @phase() == :awake and @found_step() == id
+  }
+
+  claim if deed == :give_up and (old self).phase() == :guessing { @phase() == :awake }
 
   if not @allows(deed) { return }
   match deed {
