@@ -21,7 +21,7 @@ pub fn Subject.move(self) -> Int? {
   }
 }
 
-live saved = storage.slot("diary", Diary {}, from_text: diary.read, on.outside_change: catch_up())
+live saved = storage.slot("diary", Diary(), from_text: diary.read, on.outside_change: catch_up())
 
 var solver = Solver()
 pub var night: Night = @saved.value.latest

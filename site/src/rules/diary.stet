@@ -13,8 +13,21 @@ pub fn Entry.of(take deeds: List<Deed>, progress: Progress) -> Entry {
   Entry { deeds, jolts: progress.jolts(), is_won: progress.is_won() }
 }
 
-pub data Diary { latest: Night = 1, entries: Map<Night, Entry> = Map() }
+pub type Diary { pub latest: Night = 1, entries: Map<Night, Entry> = Map() }
+  // No deed that's been written is ever dropped or changed.
+  claim every method { keeps_deeds(old @entries, @entries) }
+
 pub Diary is Json
+
+spec fn keeps_deeds(before: Map<Night, Entry>, after: Map<Night, Entry>) -> Bool {
+  every night, written in before {
+    after.get(night) is some(now)
+      and written.deeds.size <= now.deeds.size
+      and every i in 0..written.deeds.size { now.deeds[i] == written.deeds[i] }
+  }
+}
+
+pub fn Diary.new() -> Diary { Diary {} }
 
 pub fn Diary.entry(self, night: Night) -> Entry { @entries.get(night) else Entry {} }
 
@@ -30,6 +43,13 @@ pub fn Diary.write(edit self, night: Night, entry: Entry) -> Bool {
   claim result == (old self).is_covered_by(night, entry.deeds)
   claim if result { @entry(night) == entry } else { identical(self, old self) }
   claim every other: Night { (old self).is_covered_by(other, @entry(other).deeds) }
+  claim every other: Night { other == night or @entry(other) == (old self).entry(other) }
+
+  // One more deed is always accepted.
+  claim if entry.deeds.size > 0
+      and entry.deeds[..entry.deeds.size - 1] == (old self).entry(night).deeds {
+    result
+  }
 
   if not @is_covered_by(night, entry.deeds) { return false }
   @entries[night] = entry

@@ -153,14 +153,19 @@ fn Progress.tell(edit self, ids: [Int]) {
 pub fn Progress.can_resume(self, id: Int) -> Bool {
   claim if result { @dream.has(id) and can_win(@dream.position(id)) }
 
-  // Unless a guess is owed, it resumes just before any missed step that's been found.
-  claim every missed, verdict in @told {
-    if verdict == :missed and @dream.turn(missed).parent == id { result == (@phase() != :guessing) }
-  }
-
   @phase() != :guessing
     and (id == start or @told.get(id) == :held)
     and not @dream.position(id).is_over()
+}
+
+// Unless a guess is owed, the dream resumes just before any missed step that's been found.
+pub proof fn resumes_at_missed_step(progress: Progress, id: Int) {
+  require progress.told.get(id) == :missed and progress.phase() != :guessing
+  claim progress.can_resume(progress.dream.turn(id).parent)
+
+  parent = progress.dream.turn(id).parent
+  prove can_win(progress.dream.position(parent))
+  prove parent == start or progress.told.get(parent) == :held
 }
 
 fn Progress.resume(edit self, id: Int) {

@@ -11,6 +11,8 @@ pub type Treads = [Tread; top_step + 1]
 pub type Side = sleepers | shadows
 
 pub fn Side.other(self) -> Side {
+  claim result != self
+
   if self == :sleepers { :shadows } else { :sleepers }
 }
 
@@ -24,6 +26,8 @@ pub fn Trio.of(a: Step, b: Step, c: Step) -> Trio {
 }
 
 pub fn Trio.count_on(self, step: Int) -> Int {
+  claim result == [@first, @second, @last].count(figure => figure == step)
+
   (if @first == step { 1 } else { 0 })
     + (if @second == step { 1 } else { 0 })
     + (if @last == step { 1 } else { 0 })
@@ -67,6 +71,9 @@ pub fn Position.trio(self, side: Side) -> Trio {
 pub fn Position.crowd(self, step: Int) -> Int { @sleepers.count_on(step) + @shadows.count_on(step) }
 
 pub fn Position.winner(self) -> Side? {
+  claim if result is some(side) { @trio(side).count_on(bed) == 3 }
+  claim result is not none or (@sleepers.count_on(bed) < 3 and @shadows.count_on(bed) < 3)
+
   if @sleepers.last == bed { :sleepers } else if @shadows.last == bed { :shadows } else { none }
 }
 
@@ -81,6 +88,10 @@ pub fn Position.can_move(self, from: Int) -> Bool {
 pub fn Position.moves(self) -> List<Step> {
   claim every from in result { @can_move(from) }
   claim every from in 0..=top_step { result.has(from) == @can_move(from) }
+  claim @is_over() or every from in 1..=top_step {
+    result.has(from) == ((if @turn == :sleepers { @sleepers } else { @shadows }).count_on(from) > 0)
+  }
+
   claim result.is_empty() == @is_over()
 
   var moves = List<Step>()
@@ -124,6 +135,9 @@ pub fn Position.distance(self) -> Int {
 
 pub fn Position.after(self, from: Step) -> Position {
   require @can_move(from)
+
+  // There are no draws: a race is only ever ended by its winner's own move.
+  claim result.winner() is none or result.winner() == @turn
   claim result.turn == @turn.other() and result.distance() < @distance()
 
   // One figure of the side to move goes to its destination, and nobody else stirs.
