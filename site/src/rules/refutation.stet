@@ -1,7 +1,7 @@
 // Shows why a move loses: the shadows' answer to it, and what becomes of every try after that.
 import ./dream { can_win }
 import ./progress { Progress }
-import ./solver { Solver }
+import ./solver { Solver, wins_within }
 import ./stair { Position, Step }
 
 // `shadow_moves` is the most moves that the shadows need to get home after this one.
@@ -21,6 +21,11 @@ pub type Refutation {
   claim @tries.map(it => it.move) == @position.moves()
   claim every it in @tries {
     @position.can_move(it.move) and not can_win(@position.after(it.move))
+  }
+  // The shadows can get home in as many moves as a try says, and can't be sure of it in fewer.
+  claim every it in @tries {
+    wins_within(@position.after(it.move), :shadows, 2 * it.shadow_moves)
+      and not wins_within(@position.after(it.move), :shadows, 2 * it.shadow_moves - 2)
   }
 
 // Gives none unless the player has been told that this move is a missed step. So asking for a

@@ -14,6 +14,31 @@ pub spec fn best_play_winner(position: Position) -> Side {
   if has_winning_move { position.turn } else { position.turn.other() }
 }
 
+// Whether a side can force a win in at most this many moves, counting both sides'.
+pub spec fn wins_within(position: Position, side: Side, moves: Int) -> Bool {
+  claim if result { moves >= 0 and best_play_winner(position) == side }
+  decreases position.distance()
+
+  if position.winner() is some(winner) { return winner == side and moves >= 0 }
+  if moves <= 0 { return false }
+  if position.turn == side {
+    any from in 0..=top_step {
+      position.can_move(from) and wins_within(position.after(from), side, moves - 1)
+    }
+  } else {
+    every from in 0..=top_step {
+      not position.can_move(from) or wins_within(position.after(from), side, moves - 1)
+    }
+  }
+}
+
+// Whether the winner needs just this many moves.
+spec fn takes(position: Position, moves: Int) -> Bool {
+  moves >= 0 and every limit: Int {
+    wins_within(position, best_play_winner(position), limit) == (limit >= moves)
+  }
+}
+
 // `moves_left` counts both sides' moves, when the winner hurries and the loser holds out. `luck` is
 // the chance of winning by random moves, against shadows that keep that chance as low as they can.
 pub data Outcome { winner: Side, moves_left: Int, luck: F64 = 0.0 }
@@ -25,11 +50,13 @@ fn Outcome.is_better(self, than: Outcome, side: Side) -> Bool {
 
 pub type Solver { known: Map<Position, Outcome> = Map() }
   claim every position, outcome in @known { outcome.winner == best_play_winner(position) }
+  claim every position, outcome in @known { takes(position, outcome.moves_left) }
 
 pub fn Solver.new() -> Solver { Solver {} }
 
 pub fn Solver.outcome(edit self, position: Position) -> Outcome {
   claim result.winner == best_play_winner(position)
+  claim takes(position, result.moves_left)
   claim terminates
   decreases position.distance()
 
@@ -43,6 +70,24 @@ pub fn Solver.outcome(edit self, position: Position) -> Outcome {
   var best = Outcome { winner: position.turn.other(), moves_left: 0 }
   var chances = List<F64>()
   for from in 0..=top_step {
+    invariant best.moves_left >= 0
+    invariant (best.winner == position.turn) == any tried in 0..from {
+      position.can_move(tried) and best_play_winner(position.after(tried)) == position.turn
+    }
+
+    invariant best.winner != position.turn or every limit: Int {
+      (limit >= best.moves_left) == any tried in 0..from {
+        position.can_move(tried) and wins_within(position.after(tried), best.winner, limit - 1)
+      }
+    }
+
+    invariant best.winner == position.turn or every limit: Int {
+      limit < 0
+        or (limit >= best.moves_left) == every tried in 0..from {
+          not position.can_move(tried) or wins_within(position.after(tried), best.winner, limit - 1)
+        }
+    }
+
     if not position.can_move(from) { continue }
     next = @outcome(position.after(from))
     outcome = Outcome { winner: next.winner, moves_left: next.moves_left + 1 }
