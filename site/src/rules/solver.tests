@@ -1,4 +1,5 @@
 import ./helpers { at }
+import ./stair { Tread, Trio }
 
 fn Solver.result(edit self, position: Position) -> (Side, Int) {
   outcome = @outcome(position)
@@ -89,4 +90,41 @@ test "the solver agrees with a plain version" (places: [Place; 6], is_mist: [Boo
   (side, moves_left) = plain_outcome(landings, 0)
   var solver = Solver()
   expect solver.result(at(words.join(" "))) == (Side.all[side], moves_left)
+}
+
+// Saved maps are replayed on this choice, so it has to be the same on stairs that saves.tests
+// doesn't reach, and whatever the solver has been asked before.
+test "the shadows take the quickest win or else the least luck, and in a tie the highest step" (
+  places: [Step; 6],
+  is_mist: [Bool; top_step],
+) {
+  var treads = [Tread.stone; top_step + 1]
+  for step in 1..=top_step {
+    if is_mist[step - 1] { treads[step] = :mist }
+  }
+
+  // Generated numbers lean toward zero, so they count down from the top.
+  steps = places.map(place => Step(top_step - place))
+  sleepers = Trio.of(steps[0], steps[1], steps[2])
+  shadows = Trio.of(steps[3], steps[4], steps[5])
+  var position = stair.set_up(sleepers, shadows, treads, :shadows) else panic("no step is gone")
+  var solver = Solver()
+  while not position.is_over() {
+    ends = position.moves().map(from => (from, solver.outcome(position.after(from))))
+    from = solver.best_move(position)
+    if position.turn == :shadows {
+      chances = ends.map(((_, end)) => end.luck)
+      quickest =
+        ends.filter(((_, end)) => end.winner == :shadows).map(((_, end)) => end.moves_left).min()
+      tied = ends.filter(((_, end)) => match quickest {
+        some(moves) => end.winner == :shadows and end.moves_left == moves
+        none => chances.all(chance => end.luck <= chance)
+      })
+
+      var fresh = Solver()
+      expect from == tied.map(((step, _)) => step).max() and from == fresh.best_move(position)
+    }
+
+    position = position.after(from)
+  }
 }
