@@ -34,6 +34,12 @@ test "keys do nothing during a move, or for a step with no sleepwalker" {
   expect stair(tab) == after_one_move
 }
 
+test "the top step of the tallest stair has a key too" {
+  tab = open_game(diary: `{"latest":12}`)
+  play(tab, [7])
+  expect tab.has_text(css(".reading"), "You go from step 7 to step 5.")
+}
+
 test "the winning line ends in the morning" {
   tab = open_game()
   play(tab, [4, 4, 2, 3, 1, 1])
@@ -48,6 +54,8 @@ test "the winning line ends in the morning" {
   expect tab.texts(css(".tally dd")) == ["0", "1 in 16"]
   tab.click("On to night 2")
   expect tab.is_visible("Night 2 · Company on the Stairs") and tab.count(css(".chart button")) == 0
+  tab.click(css(".night"))
+  expect tab.texts(css(".nights small"))[..2] == ["Won without a jolt", "Not yet dreamed"]
 }
 
 test "a loss ends with a jolt, and the sky gives way to the bedroom wall" {

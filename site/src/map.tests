@@ -62,6 +62,28 @@ test "the map resumes at an earlier move that held, and never after the missed s
   expect map_moves(tab) == "4+ 4+ 3! 2- 2- 3?"
 }
 
+test "a move on a later branch has its own number, and resumes where that branch began" {
+  tab = lose()
+  guess(tab, 3)
+  tab.click("Resume the dream here")
+  play(tab, [2, 3, 1, 1])
+  tab.click("Move 4, from step 2 to the bed: already lost")
+  expect headline(tab) == "Move 4 came too late."
+  tab.click("Move 3, from step 2 to step 1: still winnable")
+  expect headline(tab) == "Move 3 held." and tab.is_visible("The race was still yours after it.")
+  tab.click("Resume the dream here")
+  expect stair(tab) == before_the_slip
+
+  // A third branch leaves from the start, and its line drops past the other two.
+  tab.click("Move 1, from step 4 to the bed: still winnable")
+  tab.click("Resume the dream here")
+  play(tab, [3])
+  moon = tab.bounding_box(css(".chart .sign:first-of-type"))
+  mark = tab.bounding_box("Move 1, from step 3 to step 2")
+  line = tab.bounding_box(css(".chart path.walked"))
+  expect line.overlaps(moon) and line.overlaps(mark) and mark.y > moon.y + 2.0 * moon.height
+}
+
 test "a click on the map doesn't cut a move short" {
   tab = open_game()
   play(tab, [4])
