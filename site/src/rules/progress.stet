@@ -111,6 +111,10 @@ fn cleared_by(dream: Dream, here: Int, guess: Int) -> List<Int> {
   claim if dream.is_true(guess, :missed) { dream.missed_step(here) == guess }
 
   path = dream.path(here)
+  spec missed = dream.missed_step(here)
+  prove every id in path { dream.is_true(id, :missed) == (missed == id) }
+  prove dream.is_true(guess, :held) == (missed is not some(slip) or guess < slip)
+  prove dream.is_true(guess, :too_late) == (missed is some(slip) and guess > slip)
   match dream.verdict(guess) {
     :held => path.filter(id => id <= guess)
     :missed => path
@@ -203,7 +207,8 @@ pub fn Progress.apply(edit self, deed: Deed, edit solver: Solver) {
   claim keeps_branches(old @dream, @dream)
   claim if deed is :play(_) and not @position().is_over() { identical(@told, old @told) }
   claim (old self).allows(deed) or identical(self, old self)
-  claim if deed is :resume(id) and (old self).allows(deed) {
+  claim if deed is :resume(id) and not (old self).can_resume(id) { identical(self, old self) }
+  claim if deed is :resume(id) and (old self).can_resume(id) {
     @position() == (old @dream).position(id)
   }
 
@@ -221,7 +226,7 @@ pub fn Progress.apply(edit self, deed: Deed, edit solver: Solver) {
   }
 
   // Either of those ends the search.
-  claim if deed is :guess(id) and (old self).allows(deed) and @dream.is_true(id, :missed) {
+  claim if deed is :guess(id) and (old self).suspects().has(id) and @dream.is_true(id, :missed) {
     @phase() == :awake and @found_step() == id
   }
 
