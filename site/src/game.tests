@@ -80,6 +80,22 @@ test "the game goes on when nothing can be saved, or what's saved is damaged" {
   expect stair(tab) == before_the_slip
 }
 
+test "a tab saves again once there's room, though another has saved meanwhile" {
+  tab = open_game()
+  tab.set_storage_full(true)
+  play(tab, [4])
+  tab.set_storage_full(false)
+  other = open_game()
+  go_to_night(other, 2)
+  play(other, [4])
+  play(tab, [4])
+  tab.reload()
+  go_to_night(tab, 1)
+  expect map_moves(tab) == "4? 4?"
+  go_to_night(tab, 2)
+  expect map_moves(tab) == "4?"
+}
+
 test "damage to one night costs no other, and the damaged text is set aside" {
   damaged = `{"latest":1,"entries":[[1,{"deeds":[{"play":4}]}],[2,{"deeds":[{"hop":4}]}]]}`
   tab = open_game(diary: damaged)
