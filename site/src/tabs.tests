@@ -1,0 +1,53 @@
+// Two tabs play a night each, while things go wrong with the browser's storage.
+import random
+import test_tabs { BrowserTab, css }
+import ./helpers { go_to_night, map_moves, open_game, settle }
+import ./rules/diary
+
+with test_tabs
+
+// Does one deed, whatever the page is showing.
+fn do_a_deed(tab: BrowserTab, edit rng: random.Rng) {
+  choices = tab.count(css(".landing"))
+  if choices > 0 {
+    tab.click(css(".landing:nth-of-type({1 + rng.below(choices)})"))
+  } else if tab.is_visible("Just show me") {
+    tab.click("Just show me")
+  } else {
+    tab.click(css(".chart button:nth-of-type(1)"))
+    tab.click("Resume the dream here")
+  }
+
+  settle()
+}
+
+type Mishap = nothing | no_room
+
+test "whatever has gone wrong with saving, no deed is lost once there's room" {
+  set_time_limit(120s)
+  var rng = random.new(each(1..=3))
+  tabs = [open_game(), open_game()]
+  go_to_night(tabs[1], 2)
+  var done = [0, 0]
+  for _ in 0..12 {
+    index = rng.below(2)
+    tab = tabs[index]
+    mishap = Mishap.all[rng.below(Mishap.all.size)]
+    tab.set_storage_full(mishap == :no_room)
+    do_a_deed(tab, edit rng)
+    done[index] += 1
+    tab.set_storage_full(false)
+
+    if mishap != :no_room {
+      saved = diary.read(tab.stored(:local, "diary") else "") else panic("a diary has been saved")
+      expect saved.entry(index + 1).deeds.size == done[index]
+    }
+  }
+
+  for tab in tabs { do_a_deed(tab, edit rng) }
+  next_visit = open_game()
+  for index, tab in tabs {
+    go_to_night(next_visit, index + 1)
+    expect map_moves(next_visit) == map_moves(tab)
+  }
+}
