@@ -21,7 +21,9 @@ pub fn Subject.move(self) -> Int? {
   }
 }
 
-live saved = storage.slot("diary", Diary(), from_text: diary.read, on.outside_change: catch_up())
+const diary_key = "diary"
+
+live saved = storage.slot(diary_key, Diary(), from_text: diary.read, on.outside_change: catch_up())
 
 var solver = Solver()
 pub var night: Night = @saved.value.latest
@@ -114,15 +116,28 @@ fn record(deed: Deed) -> Progress? {
   next.apply(deed, edit @solver)
   entry = Entry.of(@deeds + [deed], next)
   tonight = @night
-  if not @saved.change(it => it.write(tonight, entry)) { return none }
+  if not save(it => it.write(tonight, entry)) { return none }
   @deeds = entry.deeds
   next
+}
+
+// Every change to the saved diary goes through here.
+fn save<R: Owned>(change: pure fn(edit Diary) -> R) -> R {
+  // A slot that couldn't save stops following other tabs, and won't write over what they've saved
+  // since. It would never save again, unless it's given the two diaries joined.
+  if @saved.has_failed {
+    var joined = diary.read(Storage.get(:local, diary_key) else "") else Diary()
+    joined.take_in(@saved.value)
+    @saved.set(joined)
+  }
+
+  @saved.change(change)
 }
 
 pub fn open_night(chosen: Night) {
   interrupt()
   show_stair()
-  @saved.change(it => it.latest = chosen)
+  save(it => it.latest = chosen)
   load(chosen)
 }
 

@@ -96,6 +96,19 @@ test "a tab saves again once there's room, though another has saved meanwhile" {
   expect map_moves(tab) == "4?"
 }
 
+test "moves that couldn't be saved give way to another tab's saved ones on the same night" {
+  tab = open_game()
+  tab.set_storage_full(true)
+  play(tab, [3])
+  tab.set_storage_full(false)
+  play(open_game(), [4])
+  play(tab, [4])
+  expect map_moves(tab) == "4?"
+  play(tab, [4])
+  tab.reload()
+  expect map_moves(tab) == "4? 4?"
+}
+
 test "damage to one night costs no other, and the damaged text is set aside" {
   damaged = `{"latest":1,"entries":[[1,{"deeds":[{"play":4}]}],[2,{"deeds":[{"hop":4}]}]]}`
   tab = open_game(diary: damaged)

@@ -57,6 +57,18 @@ pub fn Diary.write(edit self, night: Night, entry: Entry) -> Bool {
   true
 }
 
+// Takes each night that another diary has played further. Where the two have gone different ways,
+// this one's stands.
+pub fn Diary.take_in(edit self, other: Diary) {
+  claim every night, entry in other.entries {
+    @entry(night)
+      == (if (old self).is_covered_by(night, entry.deeds) { entry } else { (old self).entry(night) })
+  }
+
+  for night, entry in other.entries { _ = @write(night, entry) }
+  @latest = other.latest
+}
+
 // The chosen nights, the stray ones that have been visited, and one stray night that hasn't.
 pub fn Diary.nights_on_offer(self) -> List<Night> {
   var offered = Set.of(List.filled_by(nights.chosen_count, index => Night(index + 1)))
