@@ -59,6 +59,16 @@ test "two tabs share one dream, even when both move at once" {
   expect stair(first) == before_the_slip and stair(second) == before_the_slip
 }
 
+test "a move is saved again if another tab's save, made at the same moment, wrote over it" {
+  tab = open_game()
+  play(tab, [4])
+  tab.store(:local, "diary", `{"latest":2,"entries":[[2,{"deeds":[{"play":4}]}]]}`)
+  for night in [2, 1] {
+    go_to_night(tab, night)
+    expect map_moves(tab) == "4?"
+  }
+}
+
 test "a tab that missed another's moves catches up, and doesn't erase them" {
   tab = open_game()
   theirs = `{"entries":[[1,{"deeds":[{"play":4},{"play":4}]}]]}`
