@@ -21,7 +21,7 @@ fn do_a_deed(tab: BrowserTab, edit rng: random.Rng) {
   settle()
 }
 
-type Mishap = nothing | no_room
+type Mishap = nothing | no_room | written_over
 
 test "whatever has gone wrong with saving, no deed is lost once there's room" {
   set_time_limit(120s)
@@ -33,10 +33,14 @@ test "whatever has gone wrong with saving, no deed is lost once there's room" {
     index = rng.below(2)
     tab = tabs[index]
     mishap = Mishap.all[rng.below(Mishap.all.size)]
+    before = tab.stored(:local, "diary")
     tab.set_storage_full(mishap == :no_room)
     do_a_deed(tab, edit rng)
     done[index] += 1
     tab.set_storage_full(false)
+
+    // This is what a save leaves if it began before this tab's, and ended after it.
+    if mishap == :written_over { tab.store(:local, "diary", before) }
 
     if mishap != :no_room {
       saved = diary.read(tab.stored(:local, "diary") else "") else panic("a diary has been saved")
