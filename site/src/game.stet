@@ -27,8 +27,8 @@ live saved = storage.slot(diary_key, Diary(), from_text: diary.read, on.outside_
 
 var solver = Solver()
 pub var night: Night = @saved.value.latest
-var deeds = @saved.value.entry(@night).deeds
-pub var progress = diary.replay(@night, @deeds)
+var entry = @saved.value.entry(@night)
+pub var progress = diary.replay(@night, @entry.deeds)
 pub var subject = first_subject(@progress)
 
 pub live history = @saved.value
@@ -114,12 +114,13 @@ fn refute(id: Int, line: Refutation) {
 fn record(deed: Deed) -> Progress? {
   var next = @progress
   next.apply(deed, edit @solver)
-  entry = Entry.of(@deeds + [deed], next)
-  tonight = @night
-  if not save(it => it.write(tonight, entry)) { return none }
-  @deeds = entry.deeds
+  longer = Entry.of(@entry.deeds + [deed], next)
+  if not write(@night, longer) { return none }
+  @entry = longer
   next
 }
+
+fn write(chosen: Night, written: Entry) -> Bool { save(it => it.write(chosen, written)) }
 
 // Every change to the saved diary goes through here.
 fn save<R: Owned>(change: pure fn(edit Diary) -> R) -> R {
@@ -145,12 +146,17 @@ fn load(chosen: Night) {
   theater.clear()
   if chosen != @night { @solver = Solver() }
   @night = chosen
-  @deeds = @saved.value.entry(chosen).deeds
-  show(diary.replay(chosen, @deeds))
+  @entry = @saved.value.entry(chosen)
+  show(diary.replay(chosen, @entry.deeds))
 }
 
 fn catch_up() {
-  if @saved.value.is_covered_by(@night, @deeds) { return }
+  // A diary that's been erased, as when the site's data is cleared, isn't put back.
+  theirs = @saved.found else return
+  if theirs.entry(@night).deeds == @entry.deeds { return }
+
+  // A save that another tab made at the same moment may have written over this one's.
+  if theirs.is_covered_by(@night, @entry.deeds) and write(@night, @entry) { return }
   interrupt()
   load(@night)
 }

@@ -69,6 +69,14 @@ test "a move is saved again if another tab's save, made at the same moment, wrot
   }
 }
 
+test "an open tab doesn't put back a diary that's been erased" {
+  tab = open_game()
+  play(tab, [4])
+  tab.store(:local, "diary", none)
+  settle()
+  expect tab.stored(:local, "diary") is none
+}
+
 test "a tab that missed another's moves catches up, and doesn't erase them" {
   tab = open_game()
   theirs = `{"entries":[[1,{"deeds":[{"play":4},{"play":4}]}]]}`
