@@ -136,6 +136,14 @@ test "damage to one night costs no other, and the damaged text is set aside" {
   expect map_moves(tab) == "4? 4? 3?" and tab.stored(:local, "diary.replaced") == damaged
 }
 
+test "a diary that's cut short keeps its whole nights, and the last one's deeds up to the cut" {
+  cut_short = `{"latest":2,"entries":[[1,{"deeds":[{"play":3}]}],[2,{"deeds":[{"play":4},{"pl`
+  tab = open_game(diary: cut_short)
+  expect map_moves(tab) == "4?"
+  go_to_night(tab, 1)
+  expect map_moves(tab) == "3?" and tab.stored(:local, "diary.replaced") == cut_short
+}
+
 test "text that's no diary at all is set aside too, and the open night is saved afresh" {
   tab = open_game()
   play(tab, [4])
