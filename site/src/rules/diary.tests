@@ -57,3 +57,46 @@ test "a damaged night keeps its deeds up to the damage, and its jolts are counte
 test "text with no list of entries isn't taken for an empty diary" {
   expect read(each("", "not a diary", "[]", `{"entries":7}`, `{"entries":[[1,`)) is none
 }
+
+const sample_deeds: List<List<Deed>> = [
+  [:play(4), :play(4), :play(3), :play(2), :play(2), :guess(2), :give_up, :resume(2), :play(2)],
+  [:play(4), :play(3)],
+  [:play(4), :play(4)],
+]
+
+// Where a piece of the text begins and ends, searching from `start`.
+fn span(text: Str, piece: Str, start: Int = 0) -> (Int, Int) {
+  offset = text[start..].find_bytes(piece) else panic("the piece is in the text")
+  (start + offset, start + offset + piece.size)
+}
+
+test "wherever a diary is cut or has a bad character, only the rest of that night is lost" {
+  var whole = Diary {}
+  for index, deeds in sample_deeds {
+    night = Night(index + 1)
+    expect whole.write(night, Entry.of(deeds, replay(night, deeds)))
+  }
+
+  text = json.encode(whole)
+  junk: Str? = each(none, "", "x", " ", "\"", ",", ":", "[", "]", "\{", "}")
+  for at in 0..text.size {
+    damaged = if junk is some(bad) { "{text[..at]}{bad}{text[at + 1..]}" } else { "{text[..at]}" }
+    kept = read(damaged) else Diary {}
+    for night, entry in whole.entries {
+      (begins, ends) = span(text, "[{night},{json.encode(entry)}]")
+      if ends <= at or (at < begins and junk is not none) {
+        expect kept.entry(night) == entry
+        continue
+      }
+
+      // A deed is safe once the mark that follows it is.
+      var deed_ends = begins
+      for index, deed in entry.deeds {
+        deed_ends = span(text, json.encode(deed), start: deed_ends).1
+        if deed_ends < at { expect kept.entry(night).deeds.get(index) == deed }
+      }
+
+      expect kept.entry(night).deeds == entry.deeds[..kept.entry(night).deeds.size]
+    }
+  }
+}
