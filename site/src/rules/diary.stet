@@ -62,7 +62,11 @@ pub fn Diary.write(edit self, night: Night, entry: Entry) -> Bool {
 pub fn Diary.take_in(edit self, other: Diary) {
   claim every night, entry in other.entries {
     @entry(night)
-      == (if (old self).is_covered_by(night, entry.deeds) { entry } else { (old self).entry(night) })
+      == (if (old self).is_covered_by(night, entry.deeds) {
+        entry
+      } else {
+        (old self).entry(night)
+      })
   }
 
   for night, entry in other.entries { _ = @write(night, entry) }
@@ -89,36 +93,59 @@ pub fn replay(night: Night, deeds: [Deed]) -> Progress {
 // Reads a saved diary, or as much as can be read of a damaged one, so that damage to one night
 // costs no other.
 pub fn read(text: Str) -> Diary? {
-  claim if json.try_decode<Diary>(text) is some(whole) { result == whole }
+  claim if json.try_decode<Diary>(text) is some(whole) and not whole.entries.is_empty() {
+    result == whole
+  }
 
-  json.try_decode<Diary>(text) else salvage(text)
+  whole = json.try_decode<Diary>(text) else return salvage(text)
+
+  // A diary also reads as empty if the name of its list of nights is damaged.
+  if whole.entries.is_empty() { salvage(text) else whole } else { whole }
 }
 
+// Damaged text may not be JSON, so this picks the nights out of it one by one. A saved diary is
+// like {"latest":2,"entries":[[1,{"deeds":[{"play":4},"give_up"],"jolts":0}],[2,{"deeds":[]}]]}.
 fn salvage(text: Str) -> Diary? {
-  lenient = json.Options { allow_duplicates: true, keep_deeper_raw: true }
-  saved = json.parse_with(text, lenient) catch _ { return none }
   var diary = Diary {}
-  for pair in try saved.at("entries").as_list() {
-    night = read_night(pair.item(0)) else continue
-    entry = pair.item(1).decode<Entry>() catch _ { mend(night, pair.item(1)) }
+  for (night, saved) in split_nights(text) {
+    up_to_last_brace = saved.cut_last(']').0.cut_last('}').0
+    entry = json.try_decode<Entry>(up_to_last_brace + "}") else mend(night, saved)
 
     // If a night is there twice, this keeps the first, unless the second goes on from it.
     _ = diary.write(night, entry)
   }
 
-  if read_night(saved.at("latest")) is some(night) { diary.latest = night }
+  if diary.entries.is_empty() { return none }
+  if text.cut_text(`"latest":`).1 is some(rest) and read_night(rest.cut(',').0) is some(night) {
+    diary.latest = night
+  }
+
   diary
 }
 
-fn read_night(saved: json.Node) -> Night? { Night.of(try saved.as_int()) }
+// Each night, with all the text between its number and the next night. Nothing else in a diary
+// begins with a bracket, a number and a comma.
+fn split_nights(text: Str) -> List<(Night, Text)> {
+  var found = List<(Night, Text)>()
+  for piece in text.split('[') {
+    (number, after) = piece.cut(',')
+    if read_night(number) is some(night) and after is some(rest) and rest.trim().starts_with("\{") {
+      found.push((night, rest))
+    } else if not found.is_empty() {
+      found[found.size - 1].1.add("[{piece}")
+    }
+  }
+
+  found
+}
+
+fn read_night(saved: Str) -> Night? { Night.of(try saved.trim().to_int()) }
 
 // Keeps the deeds before the first that can't be read. Any after it were done from an unknown
 // position.
-fn mend(night: Night, entry: json.Node) -> Entry {
+fn mend(night: Night, entry: Str) -> Entry {
+  list = (entry.cut('[').1 else "").cut(']').0
   var deeds = List<Deed>()
-  for item in entry.at("deeds").as_list() else json.no_items {
-    deeds.push(item.decode<Deed>() catch _ { break })
-  }
-
+  for item in list.split(',') { deeds.push(json.try_decode<Deed>(item) else break) }
   Entry.of(deeds, replay(night, deeds))
 }

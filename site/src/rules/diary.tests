@@ -100,3 +100,10 @@ test "wherever a diary is cut or has a bad character, only the rest of that nigh
     }
   }
 }
+
+const first_release_diary: Str = embed "../first-release-diary.json"
+
+test "a diary from the first release is mended too, whatever its spaces and its order of fields" {
+  whole = json.decode<Diary>(first_release_diary)
+  expect read(first_release_diary.cut_last('}').0) == whole
+}
