@@ -1,5 +1,6 @@
 import test_tabs { becomes_true, css, wait }
 import ./helpers { headline, lose, open_game, play, settle, stair }
+import ./rules/nights { Night }
 
 with test_tabs
 
@@ -56,6 +57,20 @@ test "the winning line ends in the morning" {
   expect tab.is_visible("Night 2 · Company on the Stairs") and tab.count(css(".chart button")) == 0
   tab.click(css(".night"))
   expect tab.texts(css(".nights small"))[..2] == ["Won without a jolt", "Not yet dreamed"]
+}
+
+test "the last night that can be numbered has a morning too, and no night after it" {
+  last = Night(Int.max_value())
+  tab = open_game(diary: "\{\"latest\":{last}}")
+  var solver = Solver()
+  var position = nights.dream_for(last, edit solver).position(dream.start)
+  while not position.is_over() {
+    from = solver.best_move(position)
+    if position.turn == :sleepers { play(tab, [from]) }
+    position = position.after(from)
+  }
+
+  expect headline(tab) == "You sleep till morning." and tab.count(css(".story button")) == 0
 }
 
 test "a loss ends with a jolt, and the sky gives way to the bedroom wall" {
