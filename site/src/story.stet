@@ -1,4 +1,6 @@
 // The card beside the stair, which says what's happening and what can be done next.
+must only panic explicitly
+
 import ./game
 import ./review { Guessing, Memory, MissedStep, Refuting }
 import ./rules/dream { start }
