@@ -4,6 +4,7 @@ must only panic explicitly
 import ./game
 import ./review { Guessing, Memory, MissedStep, Refuting }
 import ./rules/dream { start }
+import ./rules/nights
 import ./rules/stair { bed }
 import ./words
 
@@ -66,8 +67,8 @@ view Morning() {
   </dl>
   <p class="aside">"Choose a move on the map to look back, or to try another way from there."</p>
   <div class="row">
-    <button class="primary" autofocus on.click={game.open_night(game.night + 1)}>
-      "On to night {game.night + 1}"
-    </button>
+    if nights.after(game.night) is some(next) {
+      <button class="primary" autofocus on.click={game.open_night(next)}>"On to night {next}"</button>
+    }
   </div>
 }

@@ -29,6 +29,8 @@ pub const chosen_count = chosen.size
 
 pub fn title(night: Night) -> Str { chosen.get(night - 1)?.title else "A Stray Dream" }
 
+pub fn after(night: Night) -> Night? { Night(try night.checked_add(1)) }
+
 pub fn dream_for(night: Night, edit solver: Solver) -> Dream {
   choice = chosen.get(night - 1) else return stray_dream(night, edit solver)
   position = sketch.read(choice.sketch) else panic("a chosen sketch can be read")
