@@ -1,4 +1,4 @@
-import test_tabs { css, wait }
+import test_tabs { BrowserTab, css, wait }
 import ./helpers { before_the_slip, guess, headline, lose, play, settle, stair }
 
 with test_tabs
@@ -86,4 +86,20 @@ test "the same slip again needs no guess" {
   tab.click("Resume the dream here")
   play(tab, [3, 2, 2])
   expect headline(tab) == "Move 3 is the step that woke you."
+}
+
+fn is_stair_in_view(tab: BrowserTab, window_height: F64) -> Bool {
+  box = tab.bounding_box(css("#stair"))
+  box.y > -1.0 and box.y + box.height < window_height + 1.0
+}
+
+test "on a phone that's held sideways, a refutation is played out where it can be seen" {
+  tab = lose()
+  tab.resize(740, 360)
+  guess(tab, 3)
+  tab.click("See the refutation")
+  settle()
+  tab.click("Play it out")
+  wait(300ms)
+  expect is_stair_in_view(tab, 360.0)
 }
