@@ -103,3 +103,28 @@ test "on a phone that's held sideways, a refutation is played out where it can b
   wait(300ms)
   expect is_stair_in_view(tab, 360.0)
 }
+
+test "whatever sets the figures moving brings the stair back into view" {
+  tab = lose()
+  tab.resize(740, 360)
+  guess(tab, 3)
+
+  // A digit is a key, and anything else is a button.
+  try_button = css(".tries button")
+  for control in [
+    "See the refutation",
+    try_button,
+    "2",
+    "See it again",
+    "Play it out",
+    "Resume the dream",
+    "2",
+  ] {
+    tab.hover(css(".legend"))
+    expect not is_stair_in_view(tab, 360.0)
+    if control.to_int() is none { tab.click(control) } else { tab.press(control) }
+    wait(300ms)
+    expect is_stair_in_view(tab, 360.0)
+    settle()
+  }
+}
