@@ -59,7 +59,6 @@ pub fn move(from: Step) {
 pub fn show_refutation(id: Int) {
   line = refutation.of_missed_step(@progress, id, edit @solver) else return
   interrupt()
-  show_stair()
   perform(:refute(id, line))
 }
 
@@ -71,6 +70,7 @@ type Cue = race(from: Step) | refute(id: Int, line: Refutation) | play_out
 action perform(cue: Cue) {
   skip if running
 
+  show_stair()
   match cue {
     :race(from) => await race(from)
     :refute(id, line) => await refute(id, line)
