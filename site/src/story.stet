@@ -68,7 +68,9 @@ view Morning() {
   <p class="aside">"Choose a move on the map to look back, or to try another way from there."</p>
   <div class="row">
     if nights.after(game.night) is some(next) {
-      <button class="primary" autofocus on.click={game.open_night(next)}>"On to night {next}"</button>
+      <button class="primary" autofocus on.click={game.open_night(next)}>
+        "On to night {next}"
+      </button>
     }
   </div>
 }
