@@ -48,6 +48,10 @@ pub fn Progress.found_step(self) -> Int? {
 }
 
 pub fn Progress.phase(self) -> Phase {
+  // The dream goes on just until the race is over, and only a win brings the morning.
+  claim (result == :dreaming) == not @position().is_over()
+  claim (result == :morning) == (@position().is_over() and can_win(@position()))
+
   match @position().winner() {
     none => :dreaming
     some(:sleepers) => :morning
@@ -98,6 +102,10 @@ fn Progress.guess(edit self, id: Int) {
     verdict != :missed or (old @told).has(other) or other == id
   }
 
+  claim every other, _ in @told {
+    (old @told).has(other) or follows_from(@dream, @here, id, other)
+  }
+
   cleared = cleared_by(@dream, @here, id)
   @guesses += 1
   @tell(cleared)
@@ -109,6 +117,7 @@ fn cleared_by(dream: Dream, here: Int, guess: Int) -> List<Int> {
   claim result.has(guess) and can_tell(dream, result)
   claim every id in result { id == guess or not dream.is_true(id, :missed) }
   claim if dream.is_true(guess, :missed) { dream.missed_step(here) == guess }
+  claim every id in result { follows_from(dream, here, guess, id) }
 
   path = dream.path(here)
   spec missed = dream.missed_step(here)
@@ -120,6 +129,13 @@ fn cleared_by(dream: Dream, here: Int, guess: Int) -> List<Int> {
     :missed => path
     :too_late => path.filter(id => id >= guess)
   }
+}
+
+// Whether a player who's told what their guess was worth can tell what this move was worth too.
+spec fn follows_from(dream: Dream, here: Int, guess: Int, id: Int) -> Bool {
+  dream.path(here).has(id)
+    and (id <= guess or not dream.is_true(guess, :held))
+    and (id >= guess or not dream.is_true(guess, :too_late))
 }
 
 // Whether these are all moves, and each that could still have won comes with the way to it.
@@ -225,7 +241,16 @@ pub fn Progress.apply(edit self, deed: Deed, edit solver: Solver) {
     verdict != :missed or (old @told).has(id) or deed == :guess(id) or deed == :give_up
   }
 
-  // Either of those ends the search.
+  // Nor is it given away by ruling the others out, or by resuming.
+  claim if deed is :guess(guess) {
+    every id, _ in @told {
+      (old @told).has(id) or follows_from(@dream, @here, guess, id)
+    }
+  }
+
+  claim if deed is :resume(_) { identical(@told, old @told) }
+
+  // The right guess ends the search, and so does giving up.
   claim if deed is :guess(id) and (old self).suspects().has(id) and @dream.is_true(id, :missed) {
     @phase() == :awake and @found_step() == id
   }

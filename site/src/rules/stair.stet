@@ -68,7 +68,19 @@ pub fn Position.trio(self, side: Side) -> Trio {
 }
 
 // How many figures of both sides are on a step.
-pub fn Position.crowd(self, step: Int) -> Int { @sleepers.count_on(step) + @shadows.count_on(step) }
+pub fn Position.crowd(self, step: Int) -> Int {
+  claim result
+    == [
+      @sleepers.first,
+      @sleepers.second,
+      @sleepers.last,
+      @shadows.first,
+      @shadows.second,
+      @shadows.last,
+    ].count(figure => figure == step)
+
+  @sleepers.count_on(step) + @shadows.count_on(step)
+}
 
 pub fn Position.winner(self) -> Side? {
   claim if result is some(side) { @trio(side).count_on(bed) == 3 }
