@@ -61,12 +61,11 @@ pub fn Diary.write(edit self, night: Night, entry: Entry) -> Bool {
 // this one's stands.
 pub fn Diary.take_in(edit self, other: Diary) {
   claim every night, entry in other.entries {
-    @entry(night)
-      == (if (old self).is_covered_by(night, entry.deeds) {
-        entry
-      } else {
-        (old self).entry(night)
-      })
+    if (old self).is_covered_by(night, entry.deeds) {
+      @entry(night) == entry
+    } else {
+      @entry(night) == (old self).entry(night)
+    }
   }
 
   for night, entry in other.entries { _ = @write(night, entry) }
