@@ -68,7 +68,18 @@ pub fn Diary.take_in(edit self, other: Diary) {
     }
   }
 
-  for night, entry in other.entries { _ = @write(night, entry) }
+  for night, entry in other.entries {
+    invariant every each_night, theirs in other.entries {
+      if not _rest.has(each_night) and (old self).is_covered_by(each_night, theirs.deeds) {
+        @entry(each_night) == theirs
+      } else {
+        @entry(each_night) == (old self).entry(each_night)
+      }
+    }
+
+    _ = @write(night, entry)
+  }
+
   @latest = other.latest
 }
 
