@@ -112,6 +112,7 @@ fn refute(id: Int, line: Refutation) {
 
 // Saves a deed, and returns the progress that it makes. Gives none if another tab got there first.
 fn record(deed: Deed) -> Progress? {
+  if not @progress.allows(deed) { panic("the page offers only deeds that are allowed") }
   var next = @progress
   next.apply(deed, edit @solver)
   longer = Entry.of(@entry.deeds + [deed], next)
