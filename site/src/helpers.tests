@@ -64,3 +64,11 @@ pub fn map_moves(tab: BrowserTab) -> Text {
 
   moves.join(" ")
 }
+
+// What the list of nights says of one of them.
+pub fn listed(tab: BrowserTab, night: Int) -> Text {
+  tab.click(css(".night"))
+  standings = tab.texts(css(".nights small"))
+  tab.press("escape")
+  standings[night - 1]
+}
