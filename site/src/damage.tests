@@ -1,6 +1,10 @@
 // What the page makes of a diary that's been damaged.
-import test_tabs { css }
-import ./helpers { go_to_night, headline, listed, map_moves, open_game, play }
+import json
+import test_tabs { BrowserTab, css }
+import ./helpers { go_to_night, headline, listed, map_moves, open_game, play, stair }
+import ./rules/diary { Diary }
+import ./rules/nights { Night }
+import ./rules/progress { Deed }
 
 with test_tabs
 
@@ -24,4 +28,59 @@ test "a saved deed that isn't allowed ends its night there, and the night can be
   expect map_moves(tab) == "4+ 4+ 2+ 3+ 1+ 1+" and listed(tab, 1) == "Won without a jolt"
   go_to_night(tab, 2)
   expect map_moves(tab) == "4?" and tab.stored(:local, "diary.replaced") == damaged
+}
+
+// Two attempts at the first night, with a deed of every kind. The second one wins.
+const two_attempts: List<Deed> = [
+  :play(4), :play(4), :play(3), :play(2), :play(2), :guess(2), :give_up,
+  :resume(2), :play(2), :play(3), :play(1), :play(1),
+]
+
+fn diary_of(deeds: [Deed], latest: Int) -> Text {
+  entry = json.fill(`{"deeds":?,"jolts":1,"is_won":true}`, deeds)
+  "\{\"latest\":{latest},\"entries\":[[1,{entry}],[2,\{\"deeds\":[\{\"play\":4}]}]]}"
+}
+
+fn saved_deeds(tab: BrowserTab, night: Night) -> List<Deed> {
+  json.decode<Diary>(tab.stored(:local, "diary") else "").entry(night).deeds
+}
+
+// How the page comes upon the damaged night.
+type Encounter = at_the_start | from_the_list | from_another_tab | with_no_room
+
+test "wherever a deed isn't allowed, and however it's found, just the deeds before it are kept" {
+  set_time_limit(120s)
+  (at, bad, standing, encounter): (Int, Deed, Str, Encounter) = each(
+    (0, :give_up, "Not yet dreamed", :at_the_start),
+    (3, :resume(2), "Still dreaming", :from_the_list),
+    (4, :play(-1), "Still dreaming", :from_another_tab),
+    (5, :play(2), "1 jolt so far", :with_no_room),
+    (6, :guess(1), "1 jolt so far", :from_the_list),
+    (7, :resume(3), "1 jolt so far", :with_no_room),
+    (12, :play(1), "Won, with 1 jolt", :from_another_tab),
+  )
+
+  kept = two_attempts[..at]
+  damaged =
+    diary_of(kept + [bad] + two_attempts[at..], if encounter == :from_the_list { 2 } else { 1 })
+
+  tab = open_game(diary: if encounter == :from_another_tab { none } else { some(damaged) })
+  match encounter {
+    :at_the_start => {}
+    :from_the_list => go_to_night(tab, 1)
+    :from_another_tab => tab.store(:local, "diary", damaged)
+    :with_no_room => {
+      tab.set_storage_full(true)
+      for night in [2, 1] { go_to_night(tab, night) }
+      tab.set_storage_full(false)
+    }
+  }
+
+  undamaged = open_game(browser: "another", diary: diary_of(kept, 1))
+  expect map_moves(tab) == map_moves(undamaged) and stair(tab) == stair(undamaged)
+  expect listed(tab, 1) == standing
+  go_to_night(tab, 2)
+  expect listed(tab, 1) == standing and map_moves(tab) == "4?"
+  expect saved_deeds(tab, 1) == kept and saved_deeds(tab, 2) == [:play(4)]
+  expect tab.stored(:local, "diary.replaced") == damaged
 }

@@ -94,6 +94,10 @@ pub fn Diary.nights_on_offer(self) -> List<Night> {
 }
 
 pub fn replay(night: Night, deeds: [Deed]) -> Progress {
+  // Nothing is skipped or made up, and it stops only at a deed that isn't allowed.
+  claim result.deeds.size <= deeds.size and result.deeds == deeds[..result.deeds.size]
+  claim if deeds.get(result.deeds.size) is some(next) { not result.allows(next) }
+
   var solver = Solver()
   var progress = Progress(nights.dream_for(night, edit solver))
   for deed in deeds { progress.apply(deed, edit solver) }

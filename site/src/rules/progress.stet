@@ -13,6 +13,8 @@ pub type Progress {
   pub readonly told: Map<Int, Verdict>,
   // How many guesses the player has made since the last jolt.
   pub readonly guesses: Int,
+  // All that the player has done to get this far.
+  pub readonly deeds: List<Deed>,
 }
   claim @dream.has(@here)
   // All that the player is told is true. So a move is called the missed step only if it changes the
@@ -31,7 +33,7 @@ pub type Progress {
   }
 
 pub fn Progress.new(take dream: Dream) -> Progress {
-  Progress { dream, here: start, told: Map(), guesses: 0 }
+  Progress { dream, here: start, told: Map(), guesses: 0, deeds: [] }
 }
 
 pub fn Progress.position(self) -> Position { @dream.position(@here) }
@@ -223,6 +225,7 @@ pub fn Progress.apply(edit self, deed: Deed, edit solver: Solver) {
   claim keeps_branches(old @dream, @dream)
   claim if deed is :play(_) and not @position().is_over() { identical(@told, old @told) }
   claim (old self).allows(deed) or identical(self, old self)
+  claim if (old self).allows(deed) { @deeds == old @deeds + [deed] }
   claim if deed is :resume(id) and not (old self).can_resume(id) { identical(self, old self) }
   claim if deed is :resume(id) and (old self).can_resume(id) {
     @position() == (old @dream).position(id)
@@ -264,4 +267,6 @@ pub fn Progress.apply(edit self, deed: Deed, edit solver: Solver) {
     :give_up => @give_up()
     :resume(id) => @resume(id)
   }
+
+  @deeds.push(deed)
 }
