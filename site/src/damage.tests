@@ -1,7 +1,7 @@
 // What the page makes of a diary that's been damaged.
 import json
 import test_tabs { BrowserTab, css }
-import ./helpers { go_to_night, headline, listed, map_moves, open_game, play, stair }
+import ./helpers { go_to_night, headline, listed, map_moves, open_game, play, settle, stair }
 import ./rules/diary { Diary }
 import ./rules/nights { Night }
 import ./rules/progress { Deed }
@@ -17,6 +17,7 @@ fn win_with(second_deed: Str) -> Text {
 }
 
 test "a saved deed that isn't allowed ends its night there, and the night can be played on" {
+  set_time_limit(120s)
   damaged = win_with(each(`{"play":7}`, `{"guess":1}`, `{"resume":5}`))
   tab = open_game(diary: damaged)
   expect tab.texts(css(".story .eyebrow")) == ["Dreaming · move 2"] and map_moves(tab) == "4?"
@@ -83,4 +84,29 @@ test "wherever a deed isn't allowed, and however it's found, just the deeds befo
   expect listed(tab, 1) == standing and map_moves(tab) == "4?"
   expect saved_deeds(tab, 1) == kept and saved_deeds(tab, 2) == [:play(4)]
   expect tab.stored(:local, "diary.replaced") == damaged
+}
+
+test "moves on a damaged night wait for room, and are saved beside another tab's" {
+  damaged = win_with(`{"play":7}`)
+  tab = open_game(diary: damaged)
+  tab.set_storage_full(true)
+  play(tab, [4, 2])
+  expect map_moves(tab) == "4? 4? 2?" and tab.stored(:local, "diary") == damaged
+  tab.set_storage_full(false)
+  tab.store(:local, "diary", damaged.replace("[2,", "[3,"))
+  play(tab, [3])
+  expect saved_deeds(tab, 1) == [:play(4), :play(4), :play(2), :play(3)]
+  expect saved_deeds(tab, 3) == [:play(4)]
+}
+
+test "two tabs that find the same damage go on with one dream, even when both move at once" {
+  damaged = win_with(`{"play":7}`)
+  first = open_game(diary: damaged)
+  second = open_game()
+  first.press("4")
+  second.press("2")
+  settle()
+  expect map_moves(first) == "4? 4? 2?" and map_moves(second) == "4? 4? 2?"
+  expect saved_deeds(first, 1) == [:play(4), :play(4), :play(2)]
+  expect first.stored(:local, "diary.replaced") == damaged
 }

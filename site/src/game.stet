@@ -27,11 +27,16 @@ live saved = storage.slot(diary_key, Diary(), from_text: diary.read, on.outside_
 
 var solver = Solver()
 pub var night: Night = @saved.value.latest
-var entry = @saved.value.entry(@night)
-pub var progress = diary.replay(@night, @entry.deeds)
+pub var progress = diary.replay(@night, @saved.value.entry(@night).deeds)
+var entry = Entry.of(@progress)
 pub var subject = first_subject(@progress)
 
-pub live history = @saved.value
+// The nights that have turned out to hold a deed that isn't allowed, until a save mends them.
+var damaged_nights = Set<Night>()
+
+task check_at_start { check_night() }
+
+pub live history = diary.mended(@saved.value, @damaged_nights)
 pub live is_busy = perform.running
 pub live phase = @progress.phase()
 
@@ -115,7 +120,7 @@ fn record(deed: Deed) -> Progress? {
   if not @progress.allows(deed) { panic("the page offers only deeds that are allowed") }
   var next = @progress
   next.apply(deed, edit @solver)
-  longer = Entry.of(@entry.deeds + [deed], next)
+  longer = Entry.of(next)
   if not write(@night, longer) { return none }
   @entry = longer
   next
@@ -126,38 +131,59 @@ fn write(chosen: Night, written: Entry) -> Bool { save(it => it.write(chosen, wr
 // Every change to the saved diary goes through here.
 fn save<R: Owned>(change: pure fn(edit Diary) -> R) -> R {
   // A slot that couldn't save stops following other tabs, and won't write over what they've saved
-  // since. It would never save again, unless it's given the two diaries joined.
-  if @saved.has_failed {
-    var joined = diary.read(Storage.get(:local, diary_key) else "") else Diary()
-    joined.take_in(@saved.value)
+  // since. It would never save again, unless it's given the two diaries joined. Nor can a damaged
+  // night be written on to until it's mended.
+  if @saved.has_failed or not @damaged_nights.is_empty() {
+    var joined = read_and_mend()
+    joined.take_in(@history)
     @saved.set(joined)
+    if not @saved.has_failed { @damaged_nights.clear() }
   }
 
   @saved.change(change)
 }
 
+// The slot sets damaged text aside by itself, but can't know that a deed isn't allowed.
+fn read_and_mend() -> Diary {
+  text = Storage.get(:local, diary_key) else ""
+  stored = diary.read(text) else Diary()
+  mended = diary.mended(stored, @damaged_nights)
+  if mended != stored { _ = Storage.set(:local, "{diary_key}.replaced", text) }
+  mended
+}
+
+// Notes the open night as damaged, if its replay stopped short.
+fn check_night() {
+  if @history.entry(@night).deeds != @entry.deeds { @damaged_nights.add(@night) }
+}
+
 pub fn open_night(chosen: Night) {
   interrupt()
   show_stair()
-  save(it => it.latest = chosen)
+
+  // Loading comes first, so that the save mends any damage, and sets the text aside as it was.
   load(chosen)
+  save(it => it.latest = chosen)
+
+  // The save may have brought in another tab's moves.
+  if @history.entry(chosen).deeds != @entry.deeds { load(chosen) }
 }
 
 fn load(chosen: Night) {
   theater.clear()
   if chosen != @night { @solver = Solver() }
   @night = chosen
-  @entry = @saved.value.entry(chosen)
-  show(diary.replay(chosen, @entry.deeds))
+  show(diary.replay(chosen, @history.entry(chosen).deeds))
+  @entry = Entry.of(@progress)
+  check_night()
 }
 
 fn catch_up() {
   // A diary that's been erased, as when the site's data is cleared, isn't put back.
-  theirs = @saved.found else return
-  if theirs.entry(@night).deeds == @entry.deeds { return }
+  if @saved.found is none or @history.entry(@night).deeds == @entry.deeds { return }
 
   // A save that another tab made at the same moment may have written over this one's.
-  if theirs.is_covered_by(@night, @entry.deeds) and write(@night, @entry) { return }
+  if @history.is_covered_by(@night, @entry.deeds) and write(@night, @entry) { return }
   interrupt()
   load(@night)
 }

@@ -9,8 +9,8 @@ import ./solver { Solver }
 pub data Entry { deeds: List<Deed> = [], jolts: Int = 0, is_won: Bool = false }
 Entry is Json
 
-pub fn Entry.of(take deeds: List<Deed>, progress: Progress) -> Entry {
-  Entry { deeds, jolts: progress.jolts(), is_won: progress.is_won() }
+pub fn Entry.of(progress: Progress) -> Entry {
+  Entry { deeds: progress.deeds, jolts: progress.jolts(), is_won: progress.is_won() }
 }
 
 pub type Diary { pub latest: Night = 1, entries: Map<Night, Entry> = Map() }
@@ -93,6 +93,7 @@ pub fn Diary.nights_on_offer(self) -> List<Night> {
   offered.keys().sorted()
 }
 
+// A deed that isn't allowed is damage, and any after it were done from an unknown position.
 pub fn replay(night: Night, deeds: [Deed]) -> Progress {
   // Nothing is skipped or made up, and it stops only at a deed that isn't allowed.
   claim result.deeds.size <= deeds.size and result.deeds == deeds[..result.deeds.size]
@@ -100,8 +101,33 @@ pub fn replay(night: Night, deeds: [Deed]) -> Progress {
 
   var solver = Solver()
   var progress = Progress(nights.dream_for(night, edit solver))
-  for deed in deeds { progress.apply(deed, edit solver) }
+  for index, deed in deeds {
+    invariant progress.deeds == deeds[..index]
+
+    if not progress.allows(deed) { break }
+    progress.apply(deed, edit solver)
+  }
+
   progress
+}
+
+// The diary with each of these nights cut short at its first deed that isn't allowed. Finding that
+// means solving the night, which is too slow to do for them all whenever a diary is read.
+pub fn mended(diary: Diary, damaged: Set<Night>) -> Diary {
+  claim result.latest == diary.latest
+  claim every night: Night {
+    damaged.has(night) or result.entry(night) == diary.entry(night)
+  }
+
+  claim every night: Night { result.is_covered_by(night, diary.entry(night).deeds) }
+
+  var entries = diary.entries
+  for night in damaged {
+    written = diary.entries.get(night) else continue
+    entries[night] = Entry.of(replay(night, written.deeds))
+  }
+
+  Diary { latest: diary.latest, entries }
 }
 
 // Reads a saved diary, or as much as can be read of a damaged one, so that damage to one night
@@ -161,5 +187,5 @@ fn mend(night: Night, entry: Str) -> Entry {
   list = (entry.cut('[').1 else "").cut(']').0
   var deeds = List<Deed>()
   for item in list.split(',') { deeds.push(json.try_decode<Deed>(item) else break) }
-  Entry.of(deeds, replay(night, deeds))
+  Entry { ..Entry.of(replay(night, deeds)), deeds }
 }

@@ -74,7 +74,7 @@ test "wherever a diary is cut or has a bad character, only the rest of that nigh
   var whole = Diary {}
   for index, deeds in sample_deeds {
     night = Night(index + 1)
-    expect whole.write(night, Entry.of(deeds, replay(night, deeds)))
+    expect whole.write(night, Entry.of(replay(night, deeds)))
   }
 
   text = json.encode(whole)
