@@ -110,3 +110,23 @@ test "two tabs that find the same damage go on with one dream, even when both mo
   expect saved_deeds(first, 1) == [:play(4), :play(4), :play(2)]
   expect first.stored(:local, "diary.replaced") == damaged
 }
+
+fn notices(tab: BrowserTab) -> Int {
+  tab.screen()
+      .split_text("Part of your diary couldn't be read, so some moves may be missing.")
+      .list().size
+    - 1
+}
+
+test "the page says that a diary is damaged, until a sound one has been saved" {
+  tab = open_game(diary: "not a diary")
+  expect notices(tab) == 1
+  tab.reload()
+  play(tab, [4])
+  expect map_moves(tab) == "4?" and notices(tab) == 1
+  tab.click("Dismiss")
+  play(tab, [4])
+  expect map_moves(tab) == "4? 4?" and notices(tab) == 0
+  tab.reload()
+  expect map_moves(tab) == "4? 4?" and notices(tab) == 0
+}
