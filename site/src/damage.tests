@@ -8,6 +8,10 @@ import ./rules/progress { Deed }
 
 with test_tabs
 
+const notice = "Part of your diary couldn't be read, so some moves may be missing."
+
+fn notices(tab: BrowserTab) -> Int { tab.screen().split_text(notice).list().size - 1 }
+
 // The first night was won by 4 4 2 3 1 1, and then its second deed turned into this one.
 fn win_with(second_deed: Str) -> Text {
   `{"latest":1,"entries":[[1,{"deeds":[{"play":4},`
@@ -21,11 +25,12 @@ test "a saved deed that isn't allowed ends its night there, and the night can be
   damaged = win_with(each(`{"play":7}`, `{"guess":1}`, `{"resume":5}`))
   tab = open_game(diary: damaged)
   expect tab.texts(css(".story .eyebrow")) == ["Dreaming · move 2"] and map_moves(tab) == "4?"
-  expect listed(tab, 1) == "Still dreaming"
+  expect listed(tab, 1) == "Still dreaming" and notices(tab) == 1
   play(tab, [4, 2, 3, 1, 1])
   expect headline(tab) == "You sleep till morning."
 
   tab.reload()
+  expect notices(tab) == 0
   expect map_moves(tab) == "4+ 4+ 2+ 3+ 1+ 1+" and listed(tab, 1) == "Won without a jolt"
   go_to_night(tab, 2)
   expect map_moves(tab) == "4?" and tab.stored(:local, "diary.replaced") == damaged
@@ -79,7 +84,7 @@ test "wherever a deed isn't allowed, and however it's found, just the deeds befo
 
   undamaged = open_game(browser: "another", diary: diary_of(kept, 1))
   expect map_moves(tab) == map_moves(undamaged) and stair(tab) == stair(undamaged)
-  expect listed(tab, 1) == standing
+  expect listed(tab, 1) == standing and notices(tab) == 1 and notices(undamaged) == 0
   go_to_night(tab, 2)
   expect listed(tab, 1) == standing and map_moves(tab) == "4?"
   expect saved_deeds(tab, 1) == kept and saved_deeds(tab, 2) == [:play(4)]
@@ -111,13 +116,6 @@ test "two tabs that find the same damage go on with one dream, even when both mo
   expect first.stored(:local, "diary.replaced") == damaged
 }
 
-fn notices(tab: BrowserTab) -> Int {
-  tab.screen()
-      .split_text("Part of your diary couldn't be read, so some moves may be missing.")
-      .list().size
-    - 1
-}
-
 test "the page says that a diary is damaged, until a sound one has been saved" {
   tab = open_game(diary: "not a diary")
   expect notices(tab) == 1
@@ -129,4 +127,61 @@ test "the page says that a diary is damaged, until a sound one has been saved" {
   expect map_moves(tab) == "4? 4?" and notices(tab) == 0
   tab.reload()
   expect map_moves(tab) == "4? 4?" and notices(tab) == 0
+}
+
+const one_move = `{"latest":1,"entries":[[1,{"deeds":[{"play":4}]}]]}`
+
+// How a text gets into the browser's storage.
+type Arrival = before_the_page | heard | unheard | after_a_failed_save
+
+test "damage of any kind is told of once, however it arrives" {
+  set_time_limit(120s)
+  damaged = each(
+    "",
+    `{"latest":1,"entries":[[1,{"deeds":[{"play":4},{"play":4},{"pl`,
+    one_move.replace("entries", "entrxes"),
+    one_move.replace("deeds", "dexds"),
+    one_move.replace(`{"play":4}`, `{"play":4},{"play":1}`),
+  )
+
+  for arrival in Arrival.all {
+    tab = open_game(
+      browser: arrival.name,
+      diary: if arrival == :before_the_page { damaged } else { one_move },
+    )
+
+    tab.set_storage_full(arrival == :after_a_failed_save)
+    if arrival == :after_a_failed_save { go_to_night(tab, 2) }
+    tab.set_storage_full(false)
+    if arrival != :before_the_page {
+      expect notices(tab) == 0
+      tab.store(:local, "diary", damaged, is_heard: arrival != :unheard)
+    }
+
+    if arrival is :unheard | :after_a_failed_save { go_to_night(tab, 1) }
+    expect notices(tab) == 1
+    tab.click(css(".toast button"))
+    go_to_night(tab, 1)
+    expect notices(tab) == 0
+    tab.reload()
+    expect notices(tab) == 0
+    tab.close()
+  }
+}
+
+test "a diary that's cut short has the notice, and keeps the moves before the cut" {
+  tab = open_game(diary: `{"latest":1,"entries":[[1,{"deeds":[{"play":4},{"play":4},{"pl`)
+  expect notices(tab) == 1 and map_moves(tab) == "4? 4?"
+}
+
+const first_release_diary: Str = embed "first-release-diary.json"
+
+test "a sound diary, or none, has no notice on any night" {
+  set_time_limit(120s)
+  diary: Str? = each(none, `{"latest":12}`, `{"latest":1,"entries":[]}`, first_release_diary)
+  tab = open_game(diary: diary)
+  expect notices(tab) == 0
+  for night in [11, 13, 7] { go_to_night(tab, night) }
+  tab.store(:local, "diary", none)
+  expect notices(tab) == 0
 }
