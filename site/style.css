@@ -94,6 +94,9 @@ h1 { margin: 0; font-size: 2rem; font-weight: 400; font-style: italic; letter-sp
 .rules { display: grid; gap: 0.35rem; margin: 0; padding-inline-start: 1.1rem; color: var(--dim) }
 .rules b { color: var(--linen); font-weight: 600 }
 
+/* A notice lies over the bed, where there's nothing to click. */
+.toasts { --toasts-inset: auto auto 0.5rem 0.5rem }
+
 /* The jolt is one shake and one soft flash. */
 @media (prefers-reduced-motion: no-preference) {
   .jolted :is(.stage, .side-panels, h1) { animation: shake 0.55s ease-out }

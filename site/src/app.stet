@@ -1,3 +1,4 @@
+import widgets/toasts
 import ./calendar { Calendar }
 import ./game
 import ./map { DreamMap }
@@ -38,6 +39,7 @@ view Page() {
     </header>
     <Stage/>
     <div class="side-panels"><Story/><DreamMap/></div>
+    <toasts.ToastList/>
   </main>
 }
 

@@ -160,8 +160,8 @@ test "damage of any kind is told of once, however it arrives" {
 
     if arrival is :unheard | :after_a_failed_save { go_to_night(tab, 1) }
     expect notices(tab) == 1
-    tab.click(css(".toast button"))
-    go_to_night(tab, 1)
+    tab.click("OK")
+    go_to_night(tab, 3)
     expect notices(tab) == 0
     tab.reload()
     expect notices(tab) == 0
@@ -184,4 +184,9 @@ test "a sound diary, or none, has no notice on any night" {
   for night in [11, 13, 7] { go_to_night(tab, night) }
   tab.store(:local, "diary", none)
   expect notices(tab) == 0
+}
+
+test "damage that's found twice has one notice" {
+  tab = open_game(diary: win_with(`{"play":7}`).cut_last(']').0)
+  expect map_moves(tab) == "4?" and notices(tab) == 1
 }

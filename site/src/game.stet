@@ -1,5 +1,6 @@
 // The page's state, and all that the player can do to it.
 import storage
+import widgets/toasts
 import ./rules/diary { Diary, Entry }
 import ./rules/nights { Night }
 import ./rules/progress { Deed, Progress }
@@ -34,7 +35,16 @@ pub var subject = first_subject(@progress)
 // The nights that have turned out to hold a deed that isn't allowed, until a save mends them.
 var damaged_nights = Set<Night>()
 
-task check_at_start { check_night() }
+// The saved text as it was last seen, so that its damage is told of just once.
+var seen_text: Text? = none
+
+// The slot doesn't report another tab's text if it can't read any of it.
+live other_tabs = storage.watch(diary_key, on.outside_change: check_text())
+
+task check_at_start {
+  check_text()
+  check_night()
+}
 
 pub live history = diary.mended(@saved.value, @damaged_nights)
 pub live is_busy = perform.running
@@ -130,6 +140,8 @@ fn write(chosen: Night, written: Entry) -> Bool { save(it => it.write(chosen, wr
 
 // Every change to the saved diary goes through here.
 fn save<R: Owned>(change: pure fn(edit Diary) -> R) -> R {
+  check_text()
+
   // A slot that couldn't save stops following other tabs, and won't write over what they've saved
   // since. It would never save again, unless it's given the two diaries joined. Nor can a damaged
   // night be written on to until it's mended.
@@ -140,21 +152,45 @@ fn save<R: Owned>(change: pure fn(edit Diary) -> R) -> R {
     if not @saved.has_failed { @damaged_nights.clear() }
   }
 
-  @saved.change(change)
+  answer = @saved.change(change)
+  @seen_text = saved_text()
+  answer
 }
+
+fn saved_text() -> Text? { Storage.get(:local, diary_key) }
 
 // The slot sets damaged text aside by itself, but can't know that a deed isn't allowed.
 fn read_and_mend() -> Diary {
-  text = Storage.get(:local, diary_key) else ""
+  text = saved_text() else ""
   stored = diary.read(text) else Diary()
   mended = diary.mended(stored, @damaged_nights)
   if mended != stored { _ = Storage.set(:local, "{diary_key}.replaced", text) }
   mended
 }
 
-// Notes the open night as damaged, if its replay stopped short.
+fn check_text() {
+  text = saved_text()
+  if text != @seen_text and text is some(unseen) and diary.is_damaged(unseen) { tell_of_damage() }
+  @seen_text = text
+}
+
+// The open night is damaged if its replay stopped short.
 fn check_night() {
-  if @history.entry(@night).deeds != @entry.deeds { @damaged_nights.add(@night) }
+  if @history.entry(@night).deeds == @entry.deeds { return }
+  @damaged_nights.add(@night)
+  tell_of_damage()
+}
+
+// This runs for as long as its notice shows, so that there's never a second one beside it.
+action tell_of_damage() {
+  skip if running
+
+  _ = await toasts.show_with_button(
+    "Part of your diary couldn't be read, so some moves may be missing.",
+    "OK",
+    kind: :warning,
+    duration: 0s,
+  )
 }
 
 pub fn open_night(chosen: Night) {

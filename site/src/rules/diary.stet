@@ -143,6 +143,13 @@ pub fn read(text: Str) -> Diary? {
   if whole.entries.is_empty() { salvage(text) else whole } else { whole }
 }
 
+// Whether any of a saved text can't be read. That includes a name that no diary has, which `read`
+// passes over, with whatever was saved under it.
+pub fn is_damaged(text: Str) -> Bool {
+  _ = json.decode_strict<Diary>(text) catch _ { return true }
+  false
+}
+
 // Damaged text may not be JSON, so this picks the nights out of it one by one. A saved diary is
 // like {"latest":2,"entries":[[1,{"deeds":[{"play":4},"give_up"],"jolts":0}],[2,{"deeds":[]}]]}.
 fn salvage(text: Str) -> Diary? {

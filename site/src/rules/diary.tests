@@ -10,7 +10,7 @@ test "a night is written on to, and never over" {
 test "any deeds at all can be saved, read back and replayed" (deeds: List<Deed>) {
   var diary = Diary {}
   expect diary.write(1, Entry { deeds })
-  expect json.try_decode<Diary>(json.encode(diary)) == diary
+  expect json.try_decode<Diary>(json.encode(diary)) == diary and not is_damaged(json.encode(diary))
   expect replay(1, deeds).dream.moments.size <= deeds.size + 1
 }
 
@@ -45,6 +45,7 @@ test "whatever is wrong with one entry, the nights before and after it are kept"
   text = with_entries(["[1,{json.encode(first)}]", broken, "[4,{json.encode(last)}]"])
   diary = read(text) else panic("some of it can be read")
   expect diary.entry(1).deeds == first.deeds and diary.entry(4) == last and diary.latest == 3
+  expect is_damaged(text)
 }
 
 test "a damaged night keeps its deeds up to the damage, and its jolts are counted again" {
@@ -82,6 +83,7 @@ test "wherever a diary is cut or has a bad character, only the rest of that nigh
   for at in 0..text.size {
     damaged = if junk is some(bad) { "{text[..at]}{bad}{text[at + 1..]}" } else { "{text[..at]}" }
     kept = read(damaged) else Diary {}
+    expect kept.entries == whole.entries or is_damaged(damaged)
     for night, entry in whole.entries {
       (begins, ends) = span(text, "[{night},{json.encode(entry)}]")
       if ends <= at or (at < begins and junk is not none) {
