@@ -128,3 +128,28 @@ test "whatever sets the figures moving brings the stair back into view" {
     settle()
   }
 }
+
+// Finds the slip of the first attempt, resumes there, and plays the move that holds.
+fn race_again() -> BrowserTab {
+  tab = lose()
+  tab.click("Just show me")
+  tab.click("Resume the dream here")
+  play(tab, [2])
+  tab
+}
+
+const old_slip = "Move 3, from step 3 to step 2: the missed step"
+
+test "an old refutation has a way back to the race in hand" {
+  tab = race_again()
+  saved = tab.stored(:local, "diary")
+  tab.click(old_slip)
+  tab.click("See the refutation")
+  settle()
+  tab.click("Back to the race")
+  expect tab.texts(css(".story .eyebrow")) == ["Dreaming · move 4"]
+  expect stair(tab)
+    == "Step 4, stone: empty. Step 3, mist: 1 sleepwalker and 1 shadow. Step 2, stone: empty. "
+      + "Step 1, mist: 1 sleepwalker and 1 shadow. The bed: 1 sleepwalker and 1 shadow."
+  expect tab.stored(:local, "diary") == saved
+}
