@@ -153,3 +153,46 @@ test "an old refutation has a way back to the race in hand" {
       + "Step 1, mist: 1 sleepwalker and 1 shadow. The bed: 1 sleepwalker and 1 shadow."
   expect tab.stored(:local, "diary") == saved
 }
+
+// All that makes up the player's place: the card, the stair, the map and the diary.
+fn place(tab: BrowserTab) -> (Text, Text?) { (tab.screen(), tab.stored(:local, "diary")) }
+
+test "however far one looks back, one button returns to the same place, and saves nothing" {
+  set_time_limit(120s)
+  (moves, back): (List<Int>, Str) = each(
+    ([], "Back to the race"),
+    ([3, 1, 1], "Back to the morning"),
+    ([1, 3, 2], "Back to the missed step"),
+  )
+
+  tab = race_again()
+  play(tab, moves)
+  if tab.is_visible("Just show me") { tab.click("Just show me") }
+  before = place(tab)
+
+  // Each way is left twice: while its last click is still playing out, and once that's over.
+  refutation: List<Text> = [old_slip, "See the refutation"]
+  ways: List<List<Text>> = [
+    ["Move 1, from step 4 to the bed: still winnable"],
+    ["Move 4, from step 2 to the bed: already lost"],
+    [old_slip],
+    refutation,
+    refutation + [css(".tries button")],
+    refutation + ["Play it out"],
+    refutation + ["Play it out", "See it again"],
+  ]
+
+  for way in ways {
+    for pause in [300ms, 6s] {
+      for index, control in way {
+        tab.click(control)
+        if index == way.size - 1 { wait(pause) } else if control != old_slip { settle() }
+      }
+
+      tab.click(back)
+      expect place(tab) == before
+      wait(2s)
+      expect place(tab) == before
+    }
+  }
+}
