@@ -143,6 +143,7 @@ pub view Refuting(id: Int, line: Refutation) {
         "Play it out"
       </button>
     }
+    <Back/>
   </div>
 }
 
