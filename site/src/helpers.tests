@@ -1,4 +1,9 @@
-import test_tabs { BrowserTab, css, open_blank_tab, wait }
+import json
+import test_tabs { BoundingBox, BrowserTab, css, open_blank_tab, wait }
+import ./rules/diary { Diary, Entry }
+import ./rules/nights
+import ./rules/progress { Deed, Progress }
+import ./rules/solver { Solver }
 
 // Painting is most of what these tests cost, so the page gets few frames, and unless a test is
 // about motion, it's asked to keep still.
@@ -71,4 +76,42 @@ pub fn listed(tab: BrowserTab, night: Int) -> Text {
   standings = tab.texts(css(".nights small"))
   tab.press("escape")
   standings[night - 1]
+}
+
+// Adds the ways to lose that begin with these moves, in the order of their rows on a map.
+fn find_losses(progress: Progress, count: Int, edit solver: Solver, edit losses: List<List<Deed>>) {
+  if progress.position().winner() == :shadows { losses.push(progress.deeds) }
+  for from in progress.position().moves() {
+    if losses.size == count { return }
+    var next = progress
+    next.apply(:play(from), edit solver)
+    find_losses(next, count, edit solver, edit losses)
+  }
+}
+
+// A diary in which night 12 has been lost in this many ways, with the latest in the lowest row.
+pub fn diary_with_jolts(count: Int) -> Text {
+  var solver = Solver(), losses = List<List<Deed>>()
+  var progress = Progress(nights.dream_for(12, edit solver))
+  find_losses(progress, count, edit solver, edit losses)
+  for loss in losses {
+    for deed in [Deed.resume(0)] + loss + [Deed.give_up] { progress.apply(deed, edit solver) }
+  }
+
+  var diary = Diary()
+  expect diary.write(12, Entry.of(progress))
+  json.encode(diary)
+}
+
+// Whether one box is all inside another, to the nearest pixel.
+pub fn is_inside(inner: BoundingBox, outer: BoundingBox) -> Bool {
+  inner.x > outer.x - 1.0
+    and inner.y > outer.y - 1.0
+    and inner.x + inner.width < outer.x + outer.width + 1.0
+    and inner.y + inner.height < outer.y + outer.height + 1.0
+}
+
+// The sky fills the window.
+pub fn is_on_screen(tab: BrowserTab, target: Str) -> Bool {
+  is_inside(tab.bounding_box(target), tab.bounding_box(css(".sky")))
 }
