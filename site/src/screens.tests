@@ -1,15 +1,27 @@
 // Where things are, on screens of every size.
 import test_tabs { BrowserTab, css, wait }
-import ./helpers { diary_with_jolts, is_inside, is_on_screen, lose, open_game }
+import ./helpers {
+  diary_with_jolts, go_to_night, is_inside, is_on_screen, lose, open_game, play, settle,
+}
 
 with test_tabs
 
 const latest_mark = `.chart [aria-current="step"]`
+const chosen_mark = `.chart [aria-pressed="true"]`
 
 // Whether a mark is on the screen, and isn't scrolled out of its panel.
 fn shows_mark(tab: BrowserTab, selector: Str) -> Bool {
   is_on_screen(tab, css(selector))
     and is_inside(tab.bounding_box(css(selector)), tab.bounding_box(css(".map .scroller")))
+}
+
+// A mark is right under the number that its card gives it, and that number is on the screen.
+fn expect_numbered(tab: BrowserTab, selector: Str) {
+  move = tab.name_of(css(selector)).cut(',').0.strip_prefix("Move ") else panic("it's a move")
+  number = css(".numbers span", text: move)
+  (above, mark) = (tab.bounding_box(number), tab.bounding_box(css(selector)))
+  expect (above.x + above.width / 2.0 - mark.x - mark.width / 2.0).abs() < 1.0
+  expect above.y + above.height <= mark.y and is_on_screen(tab, number)
 }
 
 fn open_at(width: Int, height: Int, diary: Str) -> BrowserTab {
@@ -36,9 +48,58 @@ test "each mark stands under the number of its move" {
   tab = lose()
   expect tab.texts(css(".chart button")) == ["4", "4", "3", "2", "2"]
   expect tab.texts(css(".numbers span")) == ["1", "2", "3", "4", "5"]
-  numbers = tab.bounding_boxes(css(".numbers span"))
-  for index, mark in tab.bounding_boxes(css(".chart button")) {
-    expect (numbers[index].x + numbers[index].width / 2.0 - mark.x - mark.width / 2.0).abs() < 1.0
-    expect numbers[index].y + numbers[index].height <= mark.y
+  for number in 1..=5 { expect_numbered(tab, ".chart button:nth-of-type({number})") }
+}
+
+fn expect_in_sight(tab: BrowserTab, selector: Str) {
+  wait(1s)
+  expect shows_mark(tab, selector) and is_on_screen(tab, css(".story"))
+  expect_numbered(tab, selector)
+}
+
+test "where both panels fit, the map follows whatever the player does" {
+  set_time_limit(120s)
+  (width, height) = each((1280, 720), (1024, 660), (1920, 1080))
+  tab = open_at(width, height, diary_with_jolts(25))
+
+  // The missed step is far above the end of its attempt, and the card grows as it's refuted.
+  for control in [css(latest_mark), "Back to the missed step", "See the refutation"] {
+    tab.click(control)
+    settle()
+    expect_in_sight(tab, chosen_mark)
   }
+
+  tab.click(css(latest_mark))
+  for _ in 0..6 {
+    tab.press("left")
+    expect_in_sight(tab, chosen_mark)
+  }
+
+  // A new branch from the start is drawn below all the others.
+  tab.click(css(".chart button:nth-of-type(1)"))
+  tab.click("Resume the dream here")
+  play(tab, [4])
+  expect_in_sight(tab, latest_mark)
+  tab.click(css(".chart button:nth-of-type(1)"))
+  expect_in_sight(tab, chosen_mark)
+  tab.click("Back to the race")
+  expect_in_sight(tab, latest_mark)
+  for night in [1, 12] { go_to_night(tab, night) }
+  expect_in_sight(tab, latest_mark)
+  tab.resize(width, height - 20)
+  expect_in_sight(tab, latest_mark)
+}
+
+test "where they don't, the page scrolls, and the numbers stay over their columns" {
+  (width, height) = each((320, 560), (1280, 480))
+  tab = open_at(width, height, diary_with_jolts(25))
+  expect is_on_screen(tab, css("h1")) and is_on_screen(tab, css("#stair"))
+  for selector in [latest_mark, ".chart button:nth-of-type(1)"] {
+    tab.hover(css(selector))
+    wait(1s)
+    expect_numbered(tab, selector)
+  }
+
+  tab.click(css(latest_mark))
+  expect is_on_screen(tab, css("#stair")) and is_on_screen(tab, css(".story h2"))
 }
