@@ -78,7 +78,7 @@ h1 { margin: 0; font-size: 2rem; font-weight: 400; font-style: italic; letter-sp
 .panel p { margin: 0; line-height: 1.5 }
 
 /* The story keeps its height, so that the map doesn't jump about beneath it. */
-.story { min-height: 20.5rem }
+.story { flex: none; min-height: 20.5rem; scroll-margin-top: 0.5rem }
 .story > .row { margin-top: auto }
 .story:focus { outline: none }
 .story h2 { margin: 0; font: 400 1.6rem/1.15 var(--font-heading) }
@@ -166,6 +166,12 @@ h1 { margin: 0; font-size: 2rem; font-weight: 400; font-style: italic; letter-sp
 .tally { display: flex; gap: 2.5rem; margin: 0 }
 .tally dt { color: var(--dim); font-size: 0.8rem }
 .tally dd { margin: 0; font: 1.8rem/1.2 var(--font-heading) }
+
+/* The panels have the window's height between them. map.css has this query too. */
+@media (width > 56rem) and (height >= 37.5rem) {
+  main { height: 100dvh; grid-template-rows: auto minmax(0, 1fr) }
+  .side-panels { padding-bottom: 1rem }
+}
 
 @media (max-width: 56rem) {
   main {

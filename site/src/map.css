@@ -2,9 +2,27 @@
 header { display: flex; justify-content: space-between; align-items: baseline }
 h2 { margin: 0 }
 
-.scroller { flex: 1 0 auto; margin: -0.5rem; padding-block: 0.5rem; overflow-x: auto }
+.scroller { flex: 1 0 auto; margin: -0.5rem; padding-block: 0.25rem; overflow-x: auto }
 .scroller > p { padding: 0.25rem 0.75rem }
 .chart { position: relative }
+
+.numbers {
+  position: sticky;
+  top: 0;
+  z-index: 1;
+  flex: none;
+  margin: -0.25rem -0.5rem 0;
+  overflow: hidden;
+  border-radius: 0.4rem;
+  background: #221d52;
+  color: var(--dim);
+  font-size: 0.8rem;
+  line-height: 1.25rem;
+}
+
+.numbers > div { position: relative; height: 1.25rem }
+.numbers > div > * { position: absolute; translate: -50% }
+.numbers small { font-size: 0.65rem; line-height: inherit }
 
 svg { position: absolute; width: 100%; height: 100% }
 path { fill: none; stroke: #4c4680; stroke-width: 2; vector-effect: non-scaling-stroke }
@@ -29,6 +47,7 @@ button {
   font-size: 0.8rem;
   font-weight: 600;
   opacity: 1;
+  scroll-margin-top: 1.5rem;
 }
 
 button:disabled { filter: brightness(0.6) }
@@ -57,3 +76,10 @@ button[aria-pressed="true"], button:enabled:hover { outline: 2px solid var(--can
 
 .legend [data-verdict="missed"]::before { border-radius: 2px }
 .legend [data-verdict="too_late"]::before { background: none; outline: 2px dotted var(--verdict); outline-offset: -2px }
+
+/* Where both panels fit beside the stair, the map scrolls in the room that the card leaves. */
+@media (width > 56rem) and (height >= 37.5rem) {
+  .map { min-height: 11rem }
+  .scroller { flex-shrink: 1; min-height: 0 }
+  .numbers, .scroller { scrollbar-gutter: stable; scrollbar-width: thin }
+}

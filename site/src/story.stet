@@ -9,7 +9,7 @@ import ./rules/stair { bed }
 import ./words
 
 pub view Story() {
-  <section class="story panel" aria-label="The story" aria-live="polite" tabindex="-1">
+  <section id="story" class="story panel" aria-label="The story" aria-live="polite" tabindex="-1">
     match game.subject {
       :memory(id) if game.phase == :guessing => <Guessing id={id}/>
       :memory(id) if game.progress.told.get(id) == :missed => <MissedStep id={id}/>
