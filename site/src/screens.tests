@@ -1,5 +1,5 @@
 // Where things are, on screens of every size.
-import test_tabs { BrowserTab, css, wait }
+import test_tabs { BoundingBox, BrowserTab, TestColor, css, wait }
 import ./helpers {
   diary_with_jolts, go_to_night, is_inside, is_on_screen, lose, open_game, play, settle,
 }
@@ -102,4 +102,42 @@ test "where they don't, the page scrolls, and the numbers stay over their column
 
   tab.click(css(latest_mark))
   expect is_on_screen(tab, css("#stair")) and is_on_screen(tab, css(".story h2"))
+}
+
+test "on a phone that's held sideways, the stair has the screen's height, with the card beside it" {
+  tab = open_at(800, 380, `{"latest":12}`)
+  expect tab.bounding_box(css("#stair")).height >= 340.0 and is_on_screen(tab, css("#stair"))
+  expect is_beside_the_stair(tab, css(".story h2"))
+}
+
+fn is_beside_the_stair(tab: BrowserTab, target: Str) -> Bool {
+  stair = tab.bounding_box(css("#stair"))
+  tab.bounding_box(target).x >= stair.x + stair.width and is_on_screen(tab, target)
+}
+
+// The color of the sky behind a point of the window. `color_at` takes a canvas to be stretched over
+// its box, but this one is cropped to cover it.
+fn sky_at(tab: BrowserTab, window: BoundingBox, x: F64, y: F64) -> TestColor {
+  zoom = max(window.width / 1440.0, window.height / 900.0)
+  across = (x - window.width / 2.0) / (1440.0 * zoom) + 0.5
+  down = (y - window.height / 2.0) / (900.0 * zoom) + 0.5
+  tab.color_at(css(".sky"), across * window.width, down * window.height)
+}
+
+// Whether anything as bright as the moon is behind an element. A star is too small to count.
+fn has_glare_behind(tab: BrowserTab, target: Str) -> Bool {
+  (box, window) = (tab.bounding_box(target), tab.bounding_box(css(".sky")))
+  var bright = 0
+  for x in 0..=box.width.to_int_clamped(0, 2000) by 8 {
+    for y in [box.y + 0.3 * box.height, box.y + 0.7 * box.height] {
+      if sky_at(tab, window, box.x + F64(x), y).g > 200 { bright += 1 }
+    }
+  }
+
+  bright > 1
+}
+
+test "on a small phone, the moon isn't behind the night's title" {
+  tab = open_at(360, 560, `{"latest":12}`)
+  expect not has_glare_behind(tab, css(".night"))
 }
