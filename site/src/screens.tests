@@ -141,3 +141,45 @@ test "on a small phone, the moon isn't behind the night's title" {
   tab = open_at(360, 560, `{"latest":12}`)
   expect not has_glare_behind(tab, css(".night"))
 }
+
+test "on any phone that's held sideways, the whole stair stays in view as the rest is scrolled to" {
+  set_time_limit(120s)
+  tab = open_game(diary: diary_with_jolts(25))
+  for (width, height) in [(568, 320), (667, 375), (800, 380), (896, 414), (932, 430)] {
+    tab.resize(width, height)
+    tab.click(css(latest_mark))
+    expect is_beside_the_stair(tab, css(".story h2"))
+    for control in ["Back to the missed step", "See the refutation", "Play it out"] {
+      tab.click(control)
+      expect is_on_screen(tab, css("#stair")) and not tab.overflows_horizontally(css("html"))
+      settle()
+    }
+
+    tab.hover(css(".legend"))
+    expect is_on_screen(tab, css(".legend")) and is_on_screen(tab, css("#stair"))
+    expect tab.bounding_box(css("#stair")).height >= F64(height) - 1.0
+  }
+}
+
+test "the header can be read at every size, and a notice covers no step" {
+  set_time_limit(120s)
+  tab = open_game(diary: `{"latest":12,"entries":[[12,{"deeds":["give_up"]}]]}`)
+  phones: List<(Int, Int)> = [
+    (280, 650), (320, 480), (360, 560), (412, 915), (568, 320), (800, 380),
+  ]
+  others = [(800, 600), (768, 1024), (900, 1400), (1024, 768), (1280, 720), (2560, 1080)]
+  for (width, height) in phones + others {
+    tab.resize(width, height)
+    wait(1s)
+    expect not tab.overflows_horizontally(css("html"))
+    for target in [css("h1"), css(".night"), "Sound"] {
+      expect is_on_screen(tab, target) and not tab.overflows_horizontally(target)
+      expect not has_glare_behind(tab, target)
+      expect not tab.bounding_box(target).overlaps(tab.bounding_box(css("#stair")))
+    }
+
+    toast = tab.bounding_box(css(".toast"))
+    expect is_on_screen(tab, css(".toast"))
+    expect not tab.bounding_boxes(css(".landing")).any(box => box.overlaps(toast))
+  }
+}
