@@ -160,7 +160,7 @@ h1 { margin: 0; font-size: 2rem; font-weight: 400; font-style: italic; letter-sp
 .story button:not(.primary, .plain):enabled:hover { background: rgb(205 195 255 / 0.2) }
 .tries { display: grid; gap: 0.35rem }
 .tries:empty { display: none }
-.tries button { justify-content: space-between; width: 100% }
+.tries button { flex-wrap: wrap; row-gap: 0; justify-content: space-between; width: 100% }
 .tries span { color: var(--missed); font-weight: 400 }
 
 .tally { display: flex; gap: 2.5rem; margin: 0 }
@@ -188,4 +188,22 @@ h1 { margin: 0; font-size: 2rem; font-weight: 400; font-style: italic; letter-sp
   .story h2 { font-size: 1.35rem }
   .moves { gap: 0.25rem }
   .stage { position: relative; width: min(100%, 62dvh * 640 / 760) }
+}
+
+/* A phone that's held sideways. */
+@media (max-width: 56rem) and (min-aspect-ratio: 3 / 2) {
+  main {
+    grid-template:
+      "stage header" auto
+      "stage side" 1fr
+      / minmax(0, calc(100dvh * 640 / 760)) minmax(16rem, 1fr);
+    column-gap: 0.75rem;
+    max-width: none;
+  }
+
+  .stage { position: sticky; width: 100% }
+  .moves { grid-template-columns: repeat(auto-fill, minmax(3.5rem, 1fr)) }
+
+  /* The bed is too small to hold a notice, and the card can be scrolled out from under one. */
+  .toasts { --toasts-inset: auto 0.5rem 0.5rem auto; max-width: 46vw }
 }

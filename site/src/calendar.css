@@ -1,4 +1,12 @@
-.night { margin-inline-start: -0.6rem; padding-inline: 0.6rem; color: var(--linen); font-weight: 400 }
+.night {
+  flex-shrink: 1;
+  margin-inline-start: -0.6rem;
+  padding-inline: 0.6rem;
+  color: var(--linen);
+  font-weight: 400;
+  text-align: start;
+  white-space: normal;
+}
 
 .calendar {
   width: min(50rem, 100vw - 1.5rem);

@@ -106,7 +106,7 @@ test "on a phone that's held sideways, a refutation is played out where it can b
 
 test "whatever sets the figures moving brings the stair back into view" {
   tab = lose()
-  tab.resize(740, 360)
+  tab.resize(360, 560)
   guess(tab, 3)
 
   // A digit is a key, and anything else is a button.
@@ -121,10 +121,10 @@ test "whatever sets the figures moving brings the stair back into view" {
     "2",
   ] {
     tab.hover(css(".legend"))
-    expect not is_stair_in_view(tab, 360.0)
+    expect not is_stair_in_view(tab, 560.0)
     if control.to_int() is none { tab.click(control) } else { tab.press(control) }
     wait(300ms)
-    expect is_stair_in_view(tab, 360.0)
+    expect is_stair_in_view(tab, 560.0)
     settle()
   }
 }

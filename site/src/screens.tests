@@ -178,8 +178,16 @@ test "the header can be read at every size, and a notice covers no step" {
       expect not tab.bounding_box(target).overlaps(tab.bounding_box(css("#stair")))
     }
 
-    toast = tab.bounding_box(css(".toast"))
-    expect is_on_screen(tab, css(".toast"))
-    expect not tab.bounding_boxes(css(".landing")).any(box => box.overlaps(toast))
+    // The lowest step ends 77% of the way down the picture.
+    stair = tab.bounding_box(css("#stair"))
+    steps = BoundingBox { ..stair, height: stair.height * 0.77 }
+    expect is_on_screen(tab, css(".toast")) and not tab.bounding_box(css(".toast")).overlaps(steps)
   }
+}
+
+test "the moon is beside the stair for as long as the dream lasts" {
+  tab = open_at(1280, 760, `{"latest":1}`)
+  expect tab.color_at(css("#stair"), 570.0, 105.0) == TestColor { r: 253, g: 243, b: 215, a: 255 }
+  play(tab, [4, 4, 3, 2, 2])
+  expect tab.color_at(css("#stair"), 570.0, 105.0).a == 0
 }

@@ -2,7 +2,7 @@
 import browser
 import ./game
 import ./paint/scene { Scene }
-import ./paint/sky
+import ./paint/sky { Sky }
 import ./picture
 import ./rules/stair { Step }
 import ./theater
@@ -10,6 +10,9 @@ import ./words
 
 // The stair's canvas has this many pixels to each of the layout's, to stay sharp on a fine screen.
 const sharpness = 2
+
+// The sky as far as it has faded toward the weather.
+var shown = picture.weather
 
 pub view Backdrop() {
   <canvas
@@ -23,18 +26,18 @@ pub view Backdrop() {
 
 fn run_sky(canvas: HTMLCanvasElement) {
   pen = canvas.get_context("2d") else return
-  var shown = picture.weather, last_frame = 0.0
-  sky.paint(pen, shown, 0.0)
+  var last_frame = 0.0
+  sky.paint(pen, @shown, 0.0)
   loop {
     now = await Window.next_frame()
     if not theater.wants_calm() {
       // Waking is sudden, and every other change of sky is slow.
       fade_ms = if theater.jolt.running { 40.0 } else { 700.0 }
-      shown = shown.toward(picture.weather, min((now - last_frame) / fade_ms, 1.0))
-      sky.paint(pen, shown, now / 1000.0)
-    } else if shown != picture.weather {
-      shown = picture.weather
-      sky.paint(pen, shown, 0.0)
+      @shown = @shown.toward(picture.weather, min((now - last_frame) / fade_ms, 1.0))
+      sky.paint(pen, @shown, now / 1000.0)
+    } else if @shown != picture.weather {
+      @shown = picture.weather
+      sky.paint(pen, @shown, 0.0)
     }
 
     last_frame = now
@@ -76,13 +79,14 @@ view Landing(from: Step) {
 
 fn run_stair(canvas: HTMLCanvasElement) {
   pen = canvas.get_context("2d") else return
-  var painted: Scene? = none
+  var painted: (Scene, Sky)? = none
   loop {
     now = await Window.next_frame()
     is_calm = theater.wants_calm()
-    if is_calm and painted == picture.scene { continue }
+    if is_calm and painted == (picture.scene, @shown) { continue }
     pen.set_transform(sharpness, 0, 0, sharpness, 0, 0)
     scene.paint(pen, picture.scene, if is_calm { 0.0 } else { now / 1000.0 })
-    painted = picture.scene
+    sky.paint_moon(pen, @shown)
+    painted = (picture.scene, @shown)
   }
 }

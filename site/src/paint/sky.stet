@@ -44,7 +44,6 @@ pub fn paint(pen: Pen, sky: Sky, seconds: F64) {
   pen.fill_rect(0, 0, width, height)
 
   brush.at(pen, Point {}, 1.0, sky.stars, () => stars(pen, seconds))
-  brush.at(pen, Point { x: 820.0, y: 120.0 }, 1.0, sky.stars, () => moon(pen))
   brush.at(pen, Point { x: 560.0, y: 90.0 }, 1.0, sky.window, () => window_light(pen, seconds))
   brush.at(pen, Point { x: 800.0, y: 980.0 - 420.0 * sky.sun }, 1.0, sky.sun, () => sun(pen))
   brush.at(pen, Point {}, 1.0, 1.0 - sky.window, () => clouds(pen, seconds))
@@ -65,9 +64,12 @@ fn stars(pen: Pen, seconds: F64) {
   }
 }
 
-fn moon(pen: Pen) {
-  glow(pen, Point {}, 190.0, moonlight, 0.2)
-  fill(pen, "M 0 -40 A 41 41 0 1 1 -36 22 A 37 37 0 0 0 0 -40 Z", "#fdf3d7")
+// The moon goes in the empty corner of the stair's picture, which no words ever lie over.
+pub fn paint_moon(pen: Pen, sky: Sky) {
+  brush.at(pen, Point { x: 545.0, y: 95.0 }, 0.9, sky.stars, () => {
+    glow(pen, Point {}, 105.0, moonlight, 0.2)
+    fill(pen, "M 0 -40 A 41 41 0 1 1 -36 22 A 37 37 0 0 0 0 -40 Z", "#fdf3d7")
+  })
 }
 
 fn sun(pen: Pen) {
