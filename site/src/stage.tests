@@ -1,4 +1,5 @@
 import test_tabs { BoundingBox, BrowserTab, TestColor, css, wait }
+import ./digits { read_digit }
 import ./helpers { go_to_night, guess, headline, lose, open_game, play, settle }
 import ./rules/dream
 import ./rules/helpers as sketches { sketch_of }
@@ -198,6 +199,65 @@ test "a tag's number changes when a shadow joins the landing, and not before" {
   expect digit(tab) == alone
   play(tab, [2])
   expect digit(tab) != alone
+}
+
+// The number that's painted beside each step, from the top.
+fn step_numbers(tab: BrowserTab, height: Int) -> List<Int?> {
+  List.filled_by(height, index => {
+    middle = spot(height, height - index, -160.0, 13.0)
+    read_digit(tab, middle, 1.4 * scale(height), color => color.a > 170)
+  })
+}
+
+// Each step that has a tag, from the top, with the number that's painted on it.
+fn tags(tab: BrowserTab, height: Int) -> List<(Int, Int?)> {
+  wait(1s)
+  var found = List<(Int, Int?)>()
+  for step in reverse 1..=height {
+    if not [candle, red].has(pixel(tab, spot(height, step, -129.5, 20.0))) { continue }
+    middle = spot(height, step, -99.0, 20.0)
+    found.push((step, read_digit(tab, middle, 1.25 * scale(height), color => color.r < 150)))
+  }
+
+  found
+}
+
+test "the steps are numbered down to 1, and each tag has the count of its landing" {
+  (night, height, expected): (Int, Int, List<(Int, Int?)>) =
+    each((12, 7, [(7, 2), (5, 1), (4, 1)]), (1, 4, [(4, 4), (3, 1)]))
+
+  tab = open_game(diary: "\{\"latest\":{night}}")
+  tab.resize(1280, 760)
+  expect tags(tab, height) == expected
+  expect step_numbers(tab, height) == List.filled_by(height, index => some(height - index))
+}
+
+test "the numbers stay true through a race and its refutation, as steps fill and vanish" {
+  set_time_limit(120s)
+  (night, height) = each((4, 5), (5, 6))
+  tab = open_game(diary: "\{\"latest\":{night}}")
+  tab.resize(1280, 760)
+  while not tab.is_visible("Just show me") {
+    tagged = tags(tab, height)
+    expect tagged == counted_tags(tab, height)
+    play(tab, [tagged[0].0])
+  }
+
+  tab.click("Just show me")
+  tab.click("See the refutation")
+  settle()
+  expect tags(tab, height) == counted_tags(tab, height)
+  expect step_numbers(tab, height) == List.filled_by(height, index => some(height - index))
+}
+
+// What the tags should say, by a count of the figures that are painted.
+fn counted_tags(tab: BrowserTab, height: Int) -> List<(Int, Int?)> {
+  var counted = List<(Int, Int?)>()
+  for index, landing in painted(tab, height: height).words().list()[..height] {
+    if landing.has('w') { counted.push((height - index, landing.size - 1)) }
+  }
+
+  counted
 }
 
 test "the missed step's figure is ringed in red, and its ghost stands where it went" {
