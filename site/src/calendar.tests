@@ -1,5 +1,5 @@
-import test_tabs { css, wait }
-import ./helpers { go_to_night, headline, lose, map_moves, open_game, play, settle, stair }
+import test_tabs { BrowserTab, css, wait }
+import ./helpers { go_to_night, headline, listed, lose, map_moves, open_game, play, settle, stair }
 
 with test_tabs
 
@@ -31,6 +31,39 @@ test "leaving in the middle of a move doesn't carry it into the next night" {
   expect tab.is_visible("Night 13 · A Stray Dream") and stair(tab) == fresh
   go_to_night(tab, 1)
   expect map_moves(tab) == "4?"
+}
+
+test "a night that's been won stays won in the list, and keeps its jolts, whatever is done next" {
+  set_time_limit(120s)
+  tab = open_game()
+  play(tab, [4, 4, 2, 3, 1, 1])
+  resume_at_the_start(tab)
+  expect_listed(tab, "Won without a jolt")
+  play(tab, [4, 4, 3])
+  expect_listed(tab, "Won without a jolt")
+  play(tab, [2, 2])
+  expect_listed(tab, "Won, with 1 jolt")
+  tab.click("Just show me")
+  expect_listed(tab, "Won, with 1 jolt")
+  resume_at_the_start(tab)
+  expect_listed(tab, "Won, with 1 jolt")
+  play(tab, [3, 4, 2, 4])
+  go_to_night(tab, 2)
+  expect_listed(tab, "Won, with 2 jolts")
+}
+
+fn resume_at_the_start(tab: BrowserTab) {
+  tab.click(css(".chart button:nth-of-type(1)"))
+  tab.click("Resume the dream here")
+}
+
+// The first night is listed as won, in these words, before a reload and after it.
+fn expect_listed(tab: BrowserTab, words: Str) {
+  expect listed(tab, 1) == words
+  tab.reload()
+  tab.click(css(".night"))
+  expect tab.texts(css(".nights .won small")) == [words]
+  tab.press("escape")
 }
 
 expect standing(Entry { deeds: [:play(4)], jolts: 2, is_won: true }) == "Won, with 2 jolts"

@@ -1,6 +1,7 @@
 // What's saved between visits. A night is kept as the list of what the player did, and is played
 // again to restore it, so a saved file can't hold a false verdict or an impossible position.
 import json { Json }
+import ./dream { keeps_branches }
 import ./nights { Night }
 import ./progress { Deed, Progress }
 import ./solver { Solver }
@@ -10,7 +11,19 @@ pub data Entry { deeds: List<Deed> = [], jolts: Int = 0, is_won: Bool = false }
 Entry is Json
 
 pub fn Entry.of(progress: Progress) -> Entry {
+  // The counts are of the whole map, wherever on it the player is now.
+  spec moments = progress.dream.moments
+  claim result.deeds == progress.deeds
+  claim result.is_won == (any moment in moments { moment.position.winner() == :sleepers })
+  claim result.jolts == moments.count(moment => moment.position.winner() == :shadows)
+
   Entry { deeds: progress.deeds, jolts: progress.jolts(), is_won: progress.is_won() }
+}
+
+// Every deed keeps the earlier branches, so none can take a win away.
+pub proof fn won_stays_won(before: Progress, after: Progress) {
+  require keeps_branches(before.dream, after.dream) and Entry.of(before).is_won
+  claim Entry.of(after).is_won
 }
 
 pub type Diary { pub latest: Night = 1, entries: Map<Night, Entry> = Map() }
