@@ -34,6 +34,17 @@ fn pixel(tab: BrowserTab, point: (F64, F64)) -> TestColor {
   tab.color_at(css("#stair"), point.0, point.1)
 }
 
+// A letter for the figure whose body is at a point, if there is one.
+fn figure_at(tab: BrowserTab, point: (F64, F64)) -> Text {
+  color = pixel(tab, point)
+  if color.a < 255 { "" } else if color.r > 200 { "w" } else { "s" }
+}
+
+fn figures_on(tab: BrowserTab, height: Int, step: Int) -> Text {
+  places = [-108.0, -66.0, -24.0, 24.0, 66.0, 108.0]
+  places.map(right => figure_at(tab, spot(height, step, right, -24.0))).join("")
+}
+
 // Reads the stair back from the canvas's pixels, as a sketch.
 fn painted(tab: BrowserTab, height: Int = 4) -> Text {
   tab.resize(1280, 760)
@@ -41,15 +52,8 @@ fn painted(tab: BrowserTab, height: Int = 4) -> Text {
   var steps = List<Text>()
   for step in reverse 1..=height {
     opacity = pixel(tab, spot(height, step, 106.5, 0.0)).a
-    var word = if opacity == 255 { "=" } else if opacity > 80 { "~" } else { "." }
-    for right in [-108.0, -66.0, -24.0, 24.0, 66.0, 108.0] {
-      color = pixel(tab, spot(height, step, right, -24.0))
-      if color.a == 255 {
-        word += if color.r > 200 { "w" } else { "s" }
-      }
-    }
-
-    steps.push(word)
+    tread = if opacity == 255 { "=" } else if opacity > 80 { "~" } else { "." }
+    steps.push("{tread}{figures_on(tab, height, step)}")
   }
 
   var in_bed = "|"
@@ -267,6 +271,48 @@ test "the missed step's figure is ringed in red, and its ghost stands where it w
   guess(tab, 1)
   expect ring(tab, 3) == red
   expect 100 < tab.color_at(css("#stair"), 311.0, 351.0).a < 255
+}
+
+test "the figure that hops is the mover's, passes each step in turn, and has left its own" {
+  set_time_limit(120s)
+  tab = open_game(is_calm: false)
+  tab.resize(1280, 760)
+  tab.set_frame_rate(40)
+  wait(1s)
+  tab.press("4")
+
+  // Points in the air below each step, on the way from step 4 to the bed, and from 4 to 1.
+  air = [(4, 201.0), (3, 294.0), (2, 346.0), (1, 332.0), (4, 320.0), (3, 404.0), (2, 413.0)]
+  var sightings = List<Text>()
+  for _ in 0..110 {
+    wait(25ms)
+    for (step, x) in air {
+      figure = figure_at(tab, (x, spot(4, step, 0.0, 35.0).1))
+      if figure.is_empty() { continue }
+      sighting = "{figure} below {step}, leaving {figures_on(tab, 4, 4)}"
+      if sightings.last() != sighting { sightings.push(sighting) }
+    }
+  }
+
+  expect sightings
+    == [4, 3, 2, 1].map(step => "w below {step}, leaving wss")
+      + [4, 3, 2].map(step => "s below {step}, leaving ws")
+}
+
+test "with less motion, the ghost at the end of each arrow is the mover's" {
+  tab = open_game()
+  tab.resize(1280, 760)
+  play(tab, [4, 4])
+  tab.set_frame_rate(10)
+
+  // A sleepwalker goes from step 3 to step 2, and then a shadow from step 4 joins it.
+  tab.press("3")
+  wait(400ms)
+  sleepwalker = pixel(tab, spot(4, 2, -66.0, -18.0))
+  wait(900ms)
+  shadow = pixel(tab, spot(4, 2, 24.0, -18.0))
+  expect 100 < sleepwalker.a < 255 and sleepwalker.r > 200
+  expect 100 < shadow.a < 255 and shadow.r < 100
 }
 
 test "on a phone, the page fits, and a tap on a figure moves from its step" {
