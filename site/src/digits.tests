@@ -14,7 +14,12 @@ const shapes = [
 
 // The digit that's most like the ink round a point of the stair's canvas, if there is any. A digit
 // is about ten units high.
-pub fn read_digit(tab: BrowserTab, middle: (F64, F64), unit: F64, is_ink: fn(TestColor) -> Bool) -> Int? {
+pub fn read_digit(
+  tab: BrowserTab,
+  middle: (F64, F64),
+  unit: F64,
+  is_ink: fn(TestColor) -> Bool,
+) -> Int? {
   var ink = List<(Int, Int)>()
   for y in -6..=6 {
     for x in -5..=5 {

@@ -1,4 +1,5 @@
 // The page's state, and all that the player can do to it.
+import json
 import storage
 import widgets/toasts
 import ./rules/diary { Diary, Entry }
@@ -170,8 +171,12 @@ fn read_and_mend() -> Diary {
 
 fn check_text() {
   text = saved_text()
-  if text != @seen_text and text is some(unseen) and diary.is_damaged(unseen) { tell_of_damage() }
+  if text == @seen_text { return }
   @seen_text = text
+  unseen = text else return
+
+  // Text that's just as the page would write it is sound, and a long diary is slow to read again.
+  if unseen != json.encode(@saved.value) and diary.is_damaged(unseen) { tell_of_damage() }
 }
 
 // The open night is damaged if its replay stopped short.
