@@ -97,6 +97,9 @@ h1 { margin: 0; font-size: 2rem; font-weight: 400; font-style: italic; letter-sp
 /* A notice lies over the bed, where there's nothing to click. */
 .toasts { --toasts-inset: auto auto 0.5rem 0.5rem }
 
+/* The only toast has an OK of its own. */
+.toast .toast-dismiss { display: none }
+
 /* The jolt is one shake and one soft flash. */
 @media (prefers-reduced-motion: no-preference) {
   .jolted :is(.stage, .side-panels, h1) { animation: shake 0.55s ease-out }

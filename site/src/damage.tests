@@ -122,7 +122,8 @@ test "the page says that a diary is damaged, until a sound one has been saved" {
   tab.reload()
   play(tab, [4])
   expect map_moves(tab) == "4?" and notices(tab) == 1
-  tab.click("Dismiss")
+  expect tab.texts(css(".toast button")) == ["OK"]
+  tab.click("OK")
   play(tab, [4])
   expect map_moves(tab) == "4? 4?" and notices(tab) == 0
   tab.reload()
