@@ -1,4 +1,7 @@
+import ./nights { Night }
+import ./progress { Deed, Progress }
 import ./sketch
+import ./solver { Solver }
 import ./stair { Position, Side, top_step }
 
 pub fn at(text: Str, turn: Side = :sleepers) -> Position {
@@ -20,4 +23,26 @@ pub fn sketch_of(position: Position, height: Int = top_step) -> Text {
   }
 
   words.join(" ")
+}
+
+// A night after these attempts, each from its start. The player gives up after each loss.
+pub fn attempted(night: Night, attempts: [Str]) -> Progress {
+  var solver = Solver()
+  var progress = Progress(nights.dream_for(night, edit solver))
+  for index, attempt in attempts {
+    if index > 0 { progress.apply(:resume(0), edit solver) }
+    for deed in plays(attempt) {
+      expect progress.allows(deed)
+      progress.apply(deed, edit solver)
+    }
+
+    progress.apply(:give_up, edit solver)
+  }
+
+  progress
+}
+
+// The deeds for moves such as "4 4 2".
+pub fn plays(moves: Str) -> List<Deed> {
+  moves.words().list().map(word => Deed.play(word.to_int() else panic("a move is a number")))
 }
