@@ -1,3 +1,4 @@
+import time { Date }
 import ./nights { Night }
 import ./progress { Deed, Progress }
 import ./sketch
@@ -45,4 +46,9 @@ pub fn attempted(night: Night, attempts: [Str]) -> Progress {
 // The deeds for moves such as "4 4 2".
 pub fn plays(moves: Str) -> List<Deed> {
   moves.words().list().map(word => Deed.play(word.to_int() else panic("a move is a number")))
+}
+
+// A day of March 2027, or of a month near it.
+pub fn march(day: Int) -> Date {
+  Date { year: 2027, month: 3, day: 1 }.plus_days(day - 1) else panic("it's near 2027")
 }
