@@ -47,6 +47,48 @@ main > header .row { flex-wrap: nowrap; justify-content: space-between }
 main > header .icon { background: none; color: var(--linen) }
 h1 { margin: 0; font-size: 2rem; font-weight: 400; font-style: italic; letter-spacing: 0 }
 
+.night, .recurring {
+  flex-shrink: 1;
+  margin-inline-start: -0.6rem;
+  padding-inline: 0.6rem;
+  color: var(--linen);
+  font-weight: 400;
+  text-align: start;
+  white-space: normal;
+}
+
+/* The dialogs that list the nights and the recurring dreams. */
+.chooser {
+  width: min(50rem, 100vw - 1.5rem);
+  max-width: none;
+  background: #171340;
+  color: var(--linen);
+}
+
+.chooser header { display: flex; justify-content: space-between; align-items: center }
+.chooser h2 { margin: 0; font: 400 1.6rem var(--font-heading) }
+.chooser .aside { margin-block: 0 1rem }
+.choices { display: grid; grid-template-columns: repeat(auto-fill, minmax(14rem, 1fr)); gap: 0.5rem }
+
+.choices button {
+  display: grid;
+  grid-template-columns: auto 1fr;
+  align-content: center;
+  align-items: center;
+  gap: 0.1rem 0.7rem;
+  padding: 0.7rem 0.8rem;
+  border: 1px solid rgb(205 195 255 / 0.2);
+  border-radius: var(--radius);
+  text-align: start;
+}
+
+.choices button:enabled:hover { background: rgb(205 195 255 / 0.12) }
+.choices button[aria-current="true"] { border-color: var(--candle) }
+.choices svg { grid-row: span 2; color: var(--dim); font-size: 1.3rem }
+.choices b { font-size: 0.9rem; font-weight: 600 }
+.choices small { color: var(--dim) }
+.choices :is(.won, .due) :is(svg, small) { color: var(--candle) }
+
 /* The stage keeps the canvas's shape, so that what lies over it can be placed by percentages. */
 .stage {
   grid-area: stage;
@@ -174,6 +216,12 @@ h1 { margin: 0; font-size: 2rem; font-weight: 400; font-style: italic; letter-sp
 @media (width > 56rem) and (height >= 37.5rem) {
   main { height: 100dvh; grid-template-rows: auto minmax(0, 1fr) }
   .side-panels { padding-bottom: 1rem }
+}
+
+/* In a low window, the map needs the room more than the title does. */
+@media (width > 56rem) and (height < 45rem) {
+  main > header { padding-top: 0.25rem }
+  h1 { font-size: 1.4rem }
 }
 
 @media (max-width: 56rem) {

@@ -1,5 +1,6 @@
 import widgets/toasts
 import ./calendar { Calendar }
+import ./dream_list { DreamList }
 import ./game
 import ./map { DreamMap }
 import ./rules/diary
@@ -36,6 +37,7 @@ view Page() {
     <header>
       <h1>"The Step That Woke You"</h1>
       <div class="row"><Calendar/><sound.Switch/></div>
+      <DreamList/>
     </header>
     <Stage/>
     <div class="side-panels"><Story/><DreamMap/></div>

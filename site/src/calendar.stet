@@ -18,7 +18,7 @@ pub view Calendar() {
     <Icon name={icons.chevron_down}/>
   </button>
   if @is_open {
-    <dialog.Dialog class="calendar" aria-label="Choose a night" on.close={@is_open = false}>
+    <dialog.Dialog class="chooser" aria-label="Choose a night" on.close={@is_open = false}>
       <header>
         <h2>"Choose a night"</h2>
         <button class="ghost icon" aria-label="Close" on.click={@is_open = false}>
@@ -26,7 +26,7 @@ pub view Calendar() {
         </button>
       </header>
       <p class="aside">"Every one can be won, and each keeps its own map."</p>
-      <div class="nights">
+      <div class="nights choices">
         for night in game.history.nights_on_offer() key night {
           <Card night={night} entry={game.history.entry(night)} on.choose={choose(night)}/>
         }

@@ -1,5 +1,8 @@
 import test_tabs { BrowserTab, css, wait }
-import ./helpers { go_to_night, headline, listed, lose, map_moves, open_game, play, settle, stair }
+import ./helpers {
+  go_to_night, headline, listed, lose, map_moves, open_game, play, resume_at_the_start, settle,
+  stair,
+}
 
 with test_tabs
 
@@ -50,11 +53,6 @@ test "a night that's been won stays won in the list, and keeps its jolts, whatev
   play(tab, [3, 4, 2, 4])
   go_to_night(tab, 2)
   expect_listed(tab, "Won, with 2 jolts")
-}
-
-fn resume_at_the_start(tab: BrowserTab) {
-  tab.click(css(".chart button:nth-of-type(1)"))
-  tab.click("Resume the dream here")
 }
 
 // The first night is listed as won, in these words, before a reload and after it.

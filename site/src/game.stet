@@ -1,10 +1,12 @@
 // The page's state, and all that the player can do to it.
 import json
 import storage
+import worker
 import widgets/toasts
 import ./rules/diary { Diary, Entry }
 import ./rules/nights { Night }
 import ./rules/progress { Deed, Progress }
+import ./rules/recurring { Recurring }
 import ./rules/refutation { Refutation }
 import ./rules/solver { Solver }
 import ./rules/stair { Step }
@@ -227,6 +229,27 @@ fn catch_up() {
   if @history.is_covered_by(@night, @entry.deeds) and write(@night, @entry) { return }
   interrupt()
   load(@night)
+}
+
+// A night's recurring dreams, as they are after these deeds.
+pub data Survey { night: Night, deeds: List<Deed>, dreams: List<Recurring> }
+
+// Replaying a night means solving it, so this is done in a worker if one can be had.
+pub fn survey(chosen: [Night]) -> List<Survey> {
+  written = chosen.map(it => (it, @history.entry(it).deeds))
+  if await worker.run(() => written.map(it => survey_one(it.0, it.1))) is some(done) { return done }
+
+  var surveys = List<Survey>()
+  for (number, deeds) in written {
+    surveys.push(survey_one(number, deeds))
+    await sleep(20ms)
+  }
+
+  surveys
+}
+
+fn survey_one(chosen: Night, deeds: [Deed]) -> Survey {
+  Survey { night: chosen, deeds, dreams: recurring.of_night(chosen, diary.replay(chosen, deeds)) }
 }
 
 fn show(take next: Progress) {

@@ -1,7 +1,8 @@
 import json
 import test_tabs { BoundingBox, BrowserTab, css, open_blank_tab, wait }
 import ./rules/diary { Diary, Entry }
-import ./rules/nights
+import ./rules/helpers as rules { attempted }
+import ./rules/nights { Night }
 import ./rules/progress { Deed, Progress }
 import ./rules/solver { Solver }
 
@@ -114,4 +115,40 @@ pub fn is_inside(inner: BoundingBox, outer: BoundingBox) -> Bool {
 // The sky fills the window.
 pub fn is_on_screen(tab: BrowserTab, target: Str) -> Bool {
   is_inside(tab.bounding_box(target), tab.bounding_box(css(".sky")))
+}
+
+// Attempts that leave two recurring dreams, and three. In each, the last one wins.
+pub const first_night: List<Str> = ["4 4 3 2 2", "3 4 4 2", "4 4 2 3 1 1"]
+
+pub const second_night: List<Str> = [
+  "3 4 2 1 3 2", "4 3 3 1 3 2", "3 3 4 2 2", "3 1 4 3 3", "4 3 3 3 1 1",
+]
+
+// A diary with these attempts at each night. The last night is the one that opens.
+pub fn diary_after(played: [(Night, List<Str>)]) -> Text {
+  var diary = Diary()
+  for (night, attempts) in played {
+    expect diary.write(night, Entry.of(attempted(night, attempts)))
+  }
+
+  json.encode(diary)
+}
+
+pub fn resume_at_the_start(tab: BrowserTab) {
+  tab.click(css(".chart button:nth-of-type(1)"))
+  tab.click("Resume the dream here")
+}
+
+// What the header's button says, once the other nights have been looked through.
+pub fn dreams_button(tab: BrowserTab) -> Text {
+  wait(500ms)
+  tab.name_of(css(".recurring"))
+}
+
+pub fn listed_dreams(tab: BrowserTab) -> List<Text> {
+  wait(500ms)
+  tab.click(css(".recurring"))
+  rows = tab.texts(css(".dreams button"))
+  tab.press("escape")
+  rows
 }

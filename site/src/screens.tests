@@ -172,7 +172,7 @@ test "the header can be read at every size, and a notice covers no step" {
     tab.resize(width, height)
     wait(1s)
     expect not tab.overflows_horizontally(css("html"))
-    for target in [css("h1"), css(".night"), "Sound"] {
+    for target in [css("h1"), css(".night"), css(".recurring"), "Sound"] {
       expect is_on_screen(tab, target) and not tab.overflows_horizontally(target)
       expect not has_glare_behind(tab, target)
       expect not tab.bounding_box(target).overlaps(tab.bounding_box(css("#stair")))

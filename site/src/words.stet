@@ -1,6 +1,7 @@
 // How the page puts positions and moves into words.
 import ./rules/dream { Dream, Verdict }
 import ./rules/progress { Progress }
+import ./rules/recurring { Recurring }
 import ./rules/stair { Position, Step, bed }
 
 // The whole picture, for someone who can't see it.
@@ -69,6 +70,12 @@ pub fn name_move(progress: Progress, id: Int) -> Text {
   dream = progress.dream
   name = "Move {dream.path(id).size}, {move(dream.before(id), dream.turn(id).move)}"
   if progress.told.get(id) is some(told) { "{name}: {verdict(told)}" } else { name }
+}
+
+// Such as "Night 2, move 4 (2)".
+pub fn name_dream(dream: Recurring) -> Text {
+  name = "Night {dream.night}, move {dream.first_move()}"
+  if dream.rank == 1 { name } else { "{name} ({dream.rank})" }
 }
 
 // The turn that led to a moment.

@@ -106,6 +106,13 @@ pub fn Diary.nights_on_offer(self) -> List<Night> {
   offered.keys().sorted()
 }
 
+// The nights on which a missed step may have been found, in order. This needs no solving.
+pub fn Diary.nights_with_guesses(self) -> List<Night> {
+  @entries.keys()
+    .filter(night => @entries[night].deeds.any(deed => deed is :guess(_) | :give_up))
+    .sorted()
+}
+
 // A deed that isn't allowed is damage, and any after it were done from an unknown position.
 pub fn replay(night: Night, deeds: [Deed]) -> Progress {
   // Nothing is skipped or made up, and it stops only at a deed that isn't allowed.

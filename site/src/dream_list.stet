@@ -1,0 +1,53 @@
+// The button that counts the recurring dreams that are due, and the dialog that lists them all.
+import icons { Icon }
+import widgets/dialog
+import ./dreams
+import ./rules/recurring { Recurring }
+import ./words
+
+pub view DreamList() {
+  var is_open = false
+  live count = if dreams.is_looking or dreams.due.is_empty() {
+    ""
+  } else {
+    " · {dreams.due.size} due"
+  }
+
+  <button class="recurring ghost" aria-haspopup="dialog" on.click={@is_open = true}>
+    <Icon name={icons.repeat}/>
+    "Recurring dreams{@count}"
+  </button>
+  if @is_open {
+    <dialog.Dialog class="chooser" aria-label="Your recurring dreams" on.close={@is_open = false}>
+      <header>
+        <h2>"Your recurring dreams"</h2>
+        <button class="ghost icon" aria-label="Close" on.click={@is_open = false}>
+          <Icon name={icons.x}/>
+        </button>
+      </header>
+      <p class="aside">
+        if dreams.is_looking {
+          "Still looking through your nights…"
+        } else if dreams.all.is_empty() {
+          "None yet. Find a step that woke you, and win that night. The step then comes back here."
+        } else {
+          "Each begins just before a step that woke you. Three wins in a row, each when it's due, "
+          "lay it to rest."
+        }
+      </p>
+      <div class="dreams choices">
+        for dream in dreams.all key dream.id() { <Card dream={dream}/> }
+      </div>
+    </dialog.Dialog>
+  }
+}
+
+view Card(dream: Recurring) {
+  <button class="plain" class.due={not dream.is_on_hold} disabled={dream.is_on_hold}>
+    <Icon name={icons.repeat}/>
+    <b>"{words.name_dream(dream)} "</b>
+    <small>
+      if dream.is_on_hold { "Finish night {dream.night} first" } else { "Due" }
+    </small>
+  </button>
+}

@@ -1,0 +1,42 @@
+// Every night's recurring dreams, kept up to date with the diary.
+import ./game { Survey }
+import ./rules/nights { Night }
+import ./rules/recurring { Recurring }
+
+// The list is rebuilt after each batch of nights, so a long diary has larger ones, and not more.
+const most_batches = 20
+
+var surveys = Map<Night, Survey>()
+
+live candidates = game.history.nights_with_guesses()
+
+live out_of_date = @candidates.filter(
+  night => night != game.night and @surveys.get(night)?.deeds != game.history.entry(night).deeds
+)
+
+// Whether some night's dreams are still missing from the list.
+pub live is_looking = @candidates.any(night => not @surveys.has(night))
+
+pub live all: List<Recurring> = @candidates.flat_map(night => @surveys.get(night)?.dreams else [])
+pub live due = @all.filter(dream => not dream.is_on_hold)
+
+task survey_open_night {
+  restart on game.night, game.progress.deeds
+
+  (night, progress) = (game.night, game.progress)
+  dreams = recurring.of_night(night, progress)
+  @surveys[night] = Survey { night, deeds: progress.deeds, dreams }
+}
+
+task survey_other_nights {
+  run while not @out_of_date.is_empty()
+
+  while not @out_of_date.is_empty() {
+    pending = @out_of_date
+    for batch in pending.chunks(pending.size.ceil_div(most_batches)) {
+      for survey in await game.survey(batch) {
+        if survey.night != game.night { @surveys[survey.night] = survey }
+      }
+    }
+  }
+}
