@@ -208,6 +208,9 @@ h1 { margin: 0; font-size: 2rem; font-weight: 400; font-style: italic; letter-sp
 .tries button { flex-wrap: wrap; row-gap: 0; justify-content: space-between; width: 100% }
 .tries span { color: var(--missed); font-weight: 400 }
 
+.leave { align-self: start; margin-top: auto; margin-inline-start: -0.6rem; padding-inline: 0.6rem }
+.row + .leave { margin-top: 0 }
+
 .tally { display: flex; gap: 2.5rem; margin: 0 }
 .tally dt { color: var(--dim); font-size: 0.8rem }
 .tally dd { margin: 0; font: 1.8rem/1.2 var(--font-heading) }

@@ -7,6 +7,7 @@ import ./rules/diary
 import ./rules/dream { Dream }
 import ./rules/progress { Progress }
 import ./rules/refutation { Refutation }
+import ./rules/rerun { Rerun }
 import ./rules/solver { Solver }
 import ./rules/stair { Step }
 import ./sound { BrowserSpeaker, Speaker }
@@ -21,6 +22,7 @@ with Speaker = BrowserSpeaker {}
 // a missed step that's been found.
 claim never uses Solver.outcome except [
   diary.replay,
+  Rerun.new,
   Progress.apply,
   refutation.of_missed_step,
   Refutation.after,
@@ -40,7 +42,10 @@ view Page() {
       <DreamList/>
     </header>
     <Stage/>
-    <div class="side-panels"><Story/><DreamMap/></div>
+    <div class="side-panels">
+      <Story/>
+      if game.recurring_dream is none { <DreamMap/> }
+    </div>
     <toasts.ToastList/>
   </main>
 }

@@ -2,6 +2,7 @@
 import icons { Icon }
 import widgets/dialog
 import ./dreams
+import ./game
 import ./rules/recurring { Recurring }
 import ./words
 
@@ -11,6 +12,11 @@ pub view DreamList() {
     ""
   } else {
     " · {dreams.due.size} due"
+  }
+
+  fn choose(dream: Recurring) {
+    @is_open = false
+    game.open_dream(dream)
   }
 
   <button class="recurring ghost" aria-haspopup="dialog" on.click={@is_open = true}>
@@ -36,14 +42,19 @@ pub view DreamList() {
         }
       </p>
       <div class="dreams choices">
-        for dream in dreams.all key dream.id() { <Card dream={dream}/> }
+        for dream in dreams.all key dream.id() { <Card dream={dream} on.choose={choose(dream)}/> }
       </div>
     </dialog.Dialog>
   }
 }
 
-view Card(dream: Recurring) {
-  <button class="plain" class.due={not dream.is_on_hold} disabled={dream.is_on_hold}>
+view Card(dream: Recurring, on.choose) {
+  <button
+    class="plain"
+    class.due={not dream.is_on_hold}
+    disabled={dream.is_on_hold}
+    on.click={on.choose()}
+  >
     <Icon name={icons.repeat}/>
     <b>"{words.name_dream(dream)} "</b>
     <small>

@@ -8,10 +8,13 @@ const most_batches = 20
 
 var surveys = Map<Night, Survey>()
 
+// The night that's on show needs no replaying.
+live on_show: Night? = if game.recurring_dream is none { game.night } else { none }
+
 live candidates = game.history.nights_with_guesses()
 
 live out_of_date = @candidates.filter(
-  night => night != game.night and @surveys.get(night)?.deeds != game.history.entry(night).deeds
+  night => night != @on_show and @surveys.get(night)?.deeds != game.history.entry(night).deeds
 )
 
 // Whether some night's dreams are still missing from the list.
@@ -21,6 +24,7 @@ pub live all: List<Recurring> = @candidates.flat_map(night => @surveys.get(night
 pub live due = @all.filter(dream => not dream.is_on_hold)
 
 task survey_open_night {
+  run while game.recurring_dream is none
   restart on game.night, game.progress.deeds
 
   (night, progress) = (game.night, game.progress)
@@ -35,7 +39,7 @@ task survey_other_nights {
     pending = @out_of_date
     for batch in pending.chunks(pending.size.ceil_div(most_batches)) {
       for survey in await game.survey(batch) {
-        if survey.night != game.night { @surveys[survey.night] = survey }
+        if survey.night != @on_show { @surveys[survey.night] = survey }
       }
     }
   }

@@ -8,6 +8,7 @@ import ./rules/nights { Night }
 import ./rules/progress { Deed, Progress }
 import ./rules/recurring { Recurring }
 import ./rules/refutation { Refutation }
+import ./rules/rerun { Rerun }
 import ./rules/solver { Solver }
 import ./rules/stair { Step }
 import ./sound
@@ -31,8 +32,15 @@ live saved = storage.slot(diary_key, Diary(), from_text: diary.read, on.outside_
 
 var solver = Solver()
 pub var night: Night = @saved.value.latest
-pub var progress = diary.replay(@night, @saved.value.entry(@night).deeds)
-var entry = Entry.of(@progress)
+var night_progress = diary.replay(@night, @saved.value.entry(@night).deeds)
+live entry = Entry.of(@night_progress)
+
+// The recurring dream that's being played. The open night waits behind it.
+var rerun: Rerun? = none
+pub live recurring_dream: Recurring? = @rerun?.of
+
+// What's on show, which is one of those two, but for a move that's still playing out.
+pub var progress = @night_progress
 pub var subject = first_subject(@progress)
 
 // The nights that have turned out to hold a deed that isn't allowed, until a save mends them.
@@ -63,6 +71,11 @@ pub live choices: List<Step> = if @is_busy or @subject is :memory(_) {
   []
 } else {
   @position.moves()
+}
+
+// The number of the move that led to a moment. A recurring dream keeps its night's numbers.
+pub fn move_number(id: Int) -> Int {
+  (@recurring_dream?.route.size else 0) + @progress.dream.path(id).size
 }
 
 // Moves a sleepwalker, in the race or in a refutation, whichever is showing.
@@ -131,12 +144,18 @@ fn refute(id: Int, line: Refutation) {
 // Saves a deed, and returns the progress that it makes. Gives none if another tab got there first.
 fn record(deed: Deed) -> Progress? {
   if not @progress.allows(deed) { panic("the page offers only deeds that are allowed") }
+  if @rerun is some(current) { return record_in_rerun(current, deed) }
   var next = @progress
   next.apply(deed, edit @solver)
-  longer = Entry.of(next)
-  if not write(@night, longer) { return none }
-  @entry = longer
+  if not write(@night, Entry.of(next)) { return none }
+  @night_progress = next
   next
+}
+
+fn record_in_rerun(take next: Rerun, deed: Deed) -> Progress {
+  next.apply(deed, edit @solver)
+  @rerun = next
+  next.progress
 }
 
 fn write(chosen: Night, written: Entry) -> Bool { save(it => it.write(chosen, written)) }
@@ -203,6 +222,7 @@ action tell_of_damage() {
 pub fn open_night(chosen: Night) {
   interrupt()
   show_stair()
+  @rerun = none
 
   // Loading comes first, so that the save mends any damage, and sets the text aside as it was.
   load(chosen)
@@ -213,12 +233,38 @@ pub fn open_night(chosen: Night) {
 }
 
 fn load(chosen: Night) {
-  theater.clear()
   if chosen != @night { @solver = Solver() }
   @night = chosen
-  show(diary.replay(chosen, @history.entry(chosen).deeds))
-  @entry = Entry.of(@progress)
+  @night_progress = diary.replay(chosen, @history.entry(chosen).deeds)
   check_night()
+  if @rerun is not none { return }
+  theater.clear()
+  show(@night_progress)
+}
+
+pub fn open_dream(chosen: Recurring) {
+  if not can_dream(chosen) { return }
+  interrupt()
+  show_stair()
+  @solver = Solver()
+  begun = Rerun(chosen, edit @solver)
+  @rerun = begun
+  show(begun.progress)
+}
+
+// This asks the newest diary, since the list of dreams may be behind another tab.
+fn can_dream(chosen: Recurring) -> Bool {
+  var newest = diary.read(saved_text() else "") else Diary()
+  newest.take_in(@history)
+  dreams = survey_one(chosen.night, newest.entry(chosen.night).deeds).dreams
+  dreams.any(it => it.id() == chosen.id() and not it.is_on_hold)
+}
+
+pub fn back_to_night() {
+  interrupt()
+  show_stair()
+  @rerun = none
+  show(@night_progress)
 }
 
 fn catch_up() {
@@ -227,7 +273,7 @@ fn catch_up() {
 
   // A save that another tab made at the same moment may have written over this one's.
   if @history.is_covered_by(@night, @entry.deeds) and write(@night, @entry) { return }
-  interrupt()
+  if @rerun is none { interrupt() }
   load(@night)
 }
 

@@ -152,3 +152,19 @@ pub fn listed_dreams(tab: BrowserTab) -> List<Text> {
   tab.press("escape")
   rows
 }
+
+// Starts a recurring dream from the list, by its place there.
+pub fn open_dream(tab: BrowserTab, place: Int) {
+  wait(500ms)
+  tab.click(css(".recurring"))
+  tab.click(css(".dreams button:nth-of-type({place})"))
+}
+
+// Night 1 has its two dreams, and that of its third move is being played, in front of night 2.
+pub fn dream_move_3() -> BrowserTab {
+  tab = open_game(diary: diary_after([(1, first_night), (2, ["3"])]))
+  open_dream(tab, 2)
+  tab
+}
+
+pub fn eyebrow(tab: BrowserTab) -> Text { tab.texts(css(".story .eyebrow")).join(" ") }

@@ -133,7 +133,7 @@ view Move(spot: Spot, columns: Int) {
     id="moment-{spot.id}"
     class="plain"
     data-verdict={@progress.told.get(spot.id)?.name}
-    aria-label={words.name_move(@progress, spot.id)}
+    aria-label={words.name_move(@progress, spot.id, spot.column)}
     aria-current={if @progress.here == spot.id { "step" } else { "false" }}
     aria-pressed={game.subject.move() == spot.id}
     disabled={not game.can_recall(spot.id)}

@@ -16,7 +16,7 @@ pub fn point_at(step: Step?) { @pointed = step }
 
 // A button that's removed or disabled never hears the pointer leave.
 task forget_pointed {
-  restart on game.is_busy, game.night
+  restart on game.is_busy, game.night, game.recurring_dream
 
   @pointed = none
 }
@@ -40,6 +40,7 @@ pub live scene = match theater.playing {
 }
 
 pub live weather = match game.phase {
+  _ if game.recurring_dream is not none => sky.recurring
   :dreaming => sky.dream
   :guessing | :awake => sky.bedroom
   :morning => sky.morning

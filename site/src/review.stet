@@ -6,6 +6,9 @@ import ./rules/progress { Progress }
 import ./rules/refutation { Refutation }
 import ./words
 
+// A recurring dream can't be resumed.
+live is_night = game.recurring_dream is none
+
 pub view Guessing(id: Int) {
   live progress = game.progress
 
@@ -26,7 +29,7 @@ pub view Guessing(id: Int) {
   </p>
   <div class="row">
     <button class="primary" disabled={@progress.told.has(id)} on.click={game.guess(id)}>
-      "It was move {@progress.dream.path(id).size}"
+      "It was move {game.move_number(id)}"
     </button>
     <button class="ghost" on.click={game.give_up()}>"Just show me"</button>
   </div>
@@ -37,15 +40,15 @@ view Moves(chosen: Int) {
   live progress = game.progress
 
   <div class="moves" role="group" aria-label="Your moves">
-    for index, id in @progress.path() key id {
+    for id in @progress.path() key id {
       <button
         class="plain"
         data-verdict={@progress.told.get(id)?.name}
-        aria-label={words.name_move(@progress, id)}
+        aria-label={words.name_move(@progress, id, game.move_number(id))}
         aria-pressed={id == chosen}
         on.click={game.recall(id)}
       >
-        <b>"{index + 1}"</b>
+        <b>"{game.move_number(id)}"</b>
         <small>{words.brief(@progress.dream.before(id), @progress.dream.turn(id).move)}</small>
       </button>
     }
@@ -55,7 +58,7 @@ view Moves(chosen: Int) {
 // Any move but a missed step that's been found.
 pub view Memory(id: Int) {
   live progress = game.progress
-  live number = @progress.dream.path(id).size
+  live number = game.move_number(id)
 
   <p class="eyebrow">"Looking back"</p>
   <h2>
@@ -69,12 +72,13 @@ pub view Memory(id: Int) {
   <p class="aside">
     match @progress.told.get(id) {
       some(:held) => "The race was still yours after it."
-      some(_) => "The race was already lost, so the dream can't resume here."
+      some(_) if @is_night => "The race was already lost, so the dream can't resume here."
+      some(_) => "The race was already lost."
       none => "You'll learn what it was worth when you finish a race that includes it."
     }
   </p>
   <div class="row">
-    if @progress.can_resume(@progress.dream.turn(id).parent) {
+    if @is_night and @progress.can_resume(@progress.dream.turn(id).parent) {
       <button on.click={game.resume(id)}>"Resume the dream here"</button>
     }
     <Back/>
@@ -100,7 +104,7 @@ pub view MissedStep(id: Int) {
   <p class="eyebrow">
     if @is_latest { {praise(@progress.guesses)} } else { "Looking back" }
   </p>
-  <h2>"Move {@progress.dream.path(id).size} is the step that woke you."</h2>
+  <h2>"Move {game.move_number(id)} is the step that woke you."</h2>
   <p>{words.tell(@before, @move)}</p>
   <p class="aside">"Before it, you could force a win. After it, nothing could save you."</p>
   for note in words.side_effects(@before, @move) {
@@ -110,13 +114,15 @@ pub view MissedStep(id: Int) {
     <button class="primary" autofocus={@is_latest} on.click={game.show_refutation(id)}>
       "See the refutation"
     </button>
-    <button on.click={game.resume(id)}>"Resume the dream here"</button>
+    if @is_night {
+      <button on.click={game.resume(id)}>"Resume the dream here"</button>
+    }
     if not @is_latest { <Back/> }
   </div>
 }
 
 pub view Refuting(id: Int, line: Refutation) {
-  <p class="eyebrow">"The refutation of move {game.progress.dream.path(id).size}"</p>
+  <p class="eyebrow">"The refutation of move {game.move_number(id)}"</p>
   <h2>
     if line.position.is_over() { "The shadows are home first." } else { "Now every try loses." }
   </h2>
@@ -135,7 +141,9 @@ pub view Refuting(id: Int, line: Refutation) {
     }
   </div>
   <div class="row">
-    <button class="primary" on.click={game.resume(id)}>"Resume the dream"</button>
+    if @is_night {
+      <button class="primary" on.click={game.resume(id)}>"Resume the dream"</button>
+    }
     if line.position.is_over() {
       <button class="ghost" on.click={game.show_refutation(id)}>"See it again"</button>
     } else {

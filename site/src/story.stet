@@ -1,6 +1,7 @@
 // The card beside the stair, which says what's happening and what can be done next.
 must only panic explicitly
 
+import icons { Icon }
 import ./game
 import ./review { Guessing, Memory, MissedStep, Refuting }
 import ./rules/dream { start }
@@ -15,8 +16,17 @@ pub view Story() {
       :memory(id) if game.progress.told.get(id) == :missed => <MissedStep id={id}/>
       :memory(id) => <Memory id={id}/>
       :refuting(id, line) => <Refuting id={id} line={line}/>
+      :present if game.phase == :morning and game.recurring_dream is not none => <h2>
+        "You sleep till morning."
+      </h2>
       :present if game.phase == :morning => <Morning/>
       :present => <Dreaming/>
+    }
+    if game.recurring_dream is not none {
+      <button class="leave ghost" on.click={game.back_to_night()}>
+        <Icon name={icons.arrow_left}/>
+        "Back to night {game.night}"
+      </button>
     }
   </section>
 }
@@ -24,8 +34,14 @@ pub view Story() {
 view Dreaming() {
   live progress = game.progress
   live slips = @progress.known_slips()
+  live number = game.move_number(@progress.here) + 1
 
-  <p class="eyebrow">"Dreaming · move {@progress.path().size + 1}"</p>
+  <p class="eyebrow">
+    match game.recurring_dream {
+      some(recurring) => "Recurring dream · night {recurring.night}, move {@number}"
+      none => "Dreaming · move {@number}"
+    }
+  </p>
   <h2>"Get your sleepwalkers to bed first."</h2>
   <p class="reading">
     if not @slips.is_empty() {

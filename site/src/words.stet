@@ -66,9 +66,9 @@ pub table verdict(told: Verdict) -> Str {
 }
 
 // Names a move for a button, with all that the player has been told of it.
-pub fn name_move(progress: Progress, id: Int) -> Text {
+pub fn name_move(progress: Progress, id: Int, number: Int) -> Text {
   dream = progress.dream
-  name = "Move {dream.path(id).size}, {move(dream.before(id), dream.turn(id).move)}"
+  name = "Move {number}, {move(dream.before(id), dream.turn(id).move)}"
   if progress.told.get(id) is some(told) { "{name}: {verdict(told)}" } else { name }
 }
 

@@ -1,12 +1,20 @@
-// What's behind everything: the dream's sky, the bedroom wall after a jolt, or the morning.
+// What's behind everything: the dream's sky, the bedroom wall after a jolt, the morning, or a
+// recurring dream's ripples.
 import browser
 import ./brush { Color, Pen, Point, candlelight, disc, fill, glow, moonlight, scatter }
 
 pub const width = 1440.0
 pub const height = 900.0
 
-// `stars`, `window` and `sun` say how strongly each shows, so that one sky can fade into another.
-pub data Sky { high: Color, low: Color, stars: F64 = 0.0, window: F64 = 0.0, sun: F64 = 0.0 }
+// The numbers say how strongly each thing shows, so that one sky can fade into another.
+pub data Sky {
+  high: Color,
+  low: Color,
+  stars: F64 = 0.0,
+  window: F64 = 0.0,
+  sun: F64 = 0.0,
+  ripples: F64 = 0.0,
+}
 
 pub const dream = Sky {
   high: Color { r: 17.0, g: 16.0, b: 58.0 },
@@ -26,6 +34,13 @@ pub const morning = Sky {
   sun: 1.0,
 }
 
+pub const recurring = Sky {
+  high: Color { r: 4.0, g: 24.0, b: 40.0 },
+  low: Color { r: 12.0, g: 88.0, b: 92.0 },
+  stars: 1.0,
+  ripples: 1.0,
+}
+
 pub fn Sky.toward(self, goal: Sky, share: F64) -> Sky {
   Sky {
     high: @high + (goal.high - @high) * share,
@@ -33,6 +48,7 @@ pub fn Sky.toward(self, goal: Sky, share: F64) -> Sky {
     stars: @stars + (goal.stars - @stars) * share,
     window: @window + (goal.window - @window) * share,
     sun: @sun + (goal.sun - @sun) * share,
+    ripples: @ripples + (goal.ripples - @ripples) * share,
   }
 }
 
@@ -44,6 +60,7 @@ pub fn paint(pen: Pen, sky: Sky, seconds: F64) {
   pen.fill_rect(0, 0, width, height)
 
   brush.at(pen, Point {}, 1.0, sky.stars, () => stars(pen, seconds))
+  brush.at(pen, Point { x: 520.0, y: 420.0 }, 1.0, sky.ripples, () => ripples(pen, seconds))
   brush.at(pen, Point { x: 560.0, y: 90.0 }, 1.0, sky.window, () => window_light(pen, seconds))
   brush.at(pen, Point { x: 800.0, y: 980.0 - 420.0 * sky.sun }, 1.0, sky.sun, () => sun(pen))
   brush.at(pen, Point {}, 1.0, 1.0 - sky.window, () => clouds(pen, seconds))
@@ -60,6 +77,23 @@ fn stars(pen: Pen, seconds: F64) {
       y,
       0.6 + 1.2 * size * size,
       moonlight.css(opacity: twinkle),
+    )
+  }
+}
+
+// Rings that spread and fade, and come round again.
+fn ripples(pen: Pen, seconds: F64) {
+  for ring in 0..7 {
+    turns = F64(ring) / 7.0 + seconds / 60.0
+    share = turns - turns.floor()
+    radius = 60.0 + 900.0 * share
+    half = "A {radius} {radius} 0 0 0"
+    color = moonlight.css(opacity: 0.3 * share * (1.0 - share))
+    brush.stroke(
+      pen,
+      "M {radius} 0 {half} {-radius} 0 {half} {radius} 0",
+      color,
+      2.0 + 10.0 * share,
     )
   }
 }
