@@ -3,7 +3,9 @@ import icons { Icon }
 import widgets/dialog
 import ./dreams
 import ./game
+import ./results
 import ./rules/recurring { Recurring }
+import ./rules/schedule
 import ./words
 
 pub view DreamList() {
@@ -51,14 +53,26 @@ pub view DreamList() {
 view Card(dream: Recurring, on.choose) {
   <button
     class="plain"
-    class.due={not dream.is_on_hold}
+    class.due={results.is_due(dream)}
     disabled={dream.is_on_hold}
     on.click={on.choose()}
   >
     <Icon name={icons.repeat}/>
     <b>"{words.name_dream(dream)} "</b>
-    <small>
-      if dream.is_on_hold { "Finish night {dream.night} first" } else { "Due" }
-    </small>
+    <small><Standing dream={dream}/></small>
   </button>
+}
+
+pub view Standing(dream: Recurring) {
+  <span>"{results.wins(dream)} of {schedule.wins_to_rest}"</span>
+  " · "
+  <span>
+    match results.standing(dream) {
+      _ if dream.is_on_hold => "Finish night {dream.night} first"
+      :due => "Due"
+      :due_in(1) => "Due tomorrow"
+      :due_in(days) => "Due in {days} days"
+      :at_rest => "Laid to rest"
+    }
+  </span>
 }

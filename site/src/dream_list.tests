@@ -21,7 +21,7 @@ test "missed steps are listed once their night is won, and until then the list s
   tab.click("Close")
   play(tab, [4, 4, 2, 3, 1, 1])
   expect dreams_button(tab) == "Recurring dreams · 2 due"
-  expect listed_dreams(tab) == ["Night 1, move 1 Due", "Night 1, move 3 Due"]
+  expect listed_dreams(tab) == ["Night 1, move 1 0 of 3 · Due", "Night 1, move 3 0 of 3 · Due"]
 }
 
 test "an older diary gets its dreams in order, with no notice, whichever night is open" {
@@ -32,7 +32,7 @@ test "an older diary gets its dreams in order, with no notice, whichever night i
     go_to_night(tab, night)
     expect listed_dreams(tab)
       == ["1, move 1", "1, move 3", "2, move 2", "2, move 4", "2, move 4 (2)"].map(
-        name => "Night {name} Due"
+        name => "Night {name} 0 of 3 · Due"
       )
   }
 
@@ -43,7 +43,7 @@ const first_release_diary: Str = embed "first-release-diary.json"
 
 test "the first release's diary has dreams for just its night that's won" {
   expect listed_dreams(open_game(diary: first_release_diary))
-    == [1, 2].map(move => "Night 13, move {move} Finish night 13 first")
+    == [1, 2].map(move => "Night 13, move {move} 0 of 3 · Finish night 13 first")
 }
 
 test "a night's dreams wait for its race and its guess, in every tab" {
@@ -57,7 +57,7 @@ test "a night's dreams wait for its race and its guess, in every tab" {
     play(tab, moves)
     for either in [tab, other] {
       expect listed_dreams(either)
-        == [1, 3].map(move => "Night 1, move {move} Finish night 1 first")
+        == [1, 3].map(move => "Night 1, move {move} 0 of 3 · Finish night 1 first")
       either.click("Recurring dreams")
       expect either.count(css(".dreams button:disabled")) == 2
       either.click("Close")
@@ -67,6 +67,6 @@ test "a night's dreams wait for its race and its guess, in every tab" {
   guess(tab, 2)
   for either in [tab, other] {
     expect dreams_button(either) == "Recurring dreams · 3 due"
-    expect listed_dreams(either) == [1, 2, 3].map(move => "Night 1, move {move} Due")
+    expect listed_dreams(either) == [1, 2, 3].map(move => "Night 1, move {move} 0 of 3 · Due")
   }
 }

@@ -1,5 +1,6 @@
 // Every night's recurring dreams, kept up to date with the diary.
 import ./game { Survey }
+import ./results
 import ./rules/nights { Night }
 import ./rules/recurring { Recurring }
 
@@ -21,7 +22,7 @@ live out_of_date = @candidates.filter(
 pub live is_looking = @candidates.any(night => not @surveys.has(night))
 
 pub live all: List<Recurring> = @candidates.flat_map(night => @surveys.get(night)?.dreams else [])
-pub live due = @all.filter(dream => not dream.is_on_hold)
+pub live due = @all.filter(dream => results.is_due(dream))
 
 task survey_open_night {
   run while game.recurring_dream is none

@@ -2,7 +2,8 @@
 import json
 import storage
 import worker
-import widgets/toasts
+import ./damage
+import ./results
 import ./rules/diary { Diary, Entry }
 import ./rules/nights { Night }
 import ./rules/progress { Deed, Progress }
@@ -39,7 +40,10 @@ live entry = Entry.of(@night_progress)
 var rerun: Rerun? = none
 pub live recurring_dream: Recurring? = @rerun?.of
 
-// What's on show, which is one of those two, but for a move that's still playing out.
+// Whether the last one to be finished was more than practice.
+pub var has_counted = false
+
+// The night or the recurring dream that's on show, but for a move that's still playing out.
 pub var progress = @night_progress
 pub var subject = first_subject(@progress)
 
@@ -155,6 +159,16 @@ fn record(deed: Deed) -> Progress? {
 fn record_in_rerun(take next: Rerun, deed: Deed) -> Progress {
   next.apply(deed, edit @solver)
   @rerun = next
+  if deed is :play(_) and next.progress.position().winner() is some(winner) {
+    @has_counted = can_dream(next.of) and results.count(next.of, winner == :sleepers)
+
+    // Moves that couldn't be saved get another try.
+    if @has_counted and @saved.has_failed {
+      save(_ => {})
+      catch_up()
+    }
+  }
+
   next.progress
 }
 
@@ -176,6 +190,7 @@ fn save<R: Owned>(change: pure fn(edit Diary) -> R) -> R {
 
   answer = @saved.change(change)
   @seen_text = saved_text()
+  results.save_pending()
   answer
 }
 
@@ -197,26 +212,14 @@ fn check_text() {
   unseen = text else return
 
   // Text that's just as the page would write it is sound, and a long diary is slow to read again.
-  if unseen != json.encode(@saved.value) and diary.is_damaged(unseen) { tell_of_damage() }
+  if unseen != json.encode(@saved.value) and diary.is_damaged(unseen) { damage.tell() }
 }
 
 // The open night is damaged if its replay stopped short.
 fn check_night() {
   if @history.entry(@night).deeds == @entry.deeds { return }
   @damaged_nights.add(@night)
-  tell_of_damage()
-}
-
-// This runs for as long as its notice shows, so that there's never a second one beside it.
-action tell_of_damage() {
-  skip if running
-
-  _ = await toasts.show_with_button(
-    "Part of your diary couldn't be read, so some moves may be missing.",
-    "OK",
-    kind: :warning,
-    duration: 0s,
-  )
+  damage.tell()
 }
 
 pub fn open_night(chosen: Night) {
@@ -254,6 +257,7 @@ pub fn open_dream(chosen: Recurring) {
 
 // This asks the newest diary, since the list of dreams may be behind another tab.
 fn can_dream(chosen: Recurring) -> Bool {
+  if not @saved.has_failed { @saved.read_again() }
   var newest = diary.read(saved_text() else "") else Diary()
   newest.take_in(@history)
   dreams = survey_one(chosen.night, newest.entry(chosen.night).deeds).dreams

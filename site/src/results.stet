@@ -1,0 +1,95 @@
+// How each recurring dream stands today, and the saving of its results.
+import storage
+import time { Date }
+import ./damage
+import ./rules/ledger { Ledger }
+import ./rules/recurring { Recurring }
+import ./rules/schedule { Race, Standing }
+
+const ledger_key = "recurring"
+
+live saved = storage.slot(ledger_key, Ledger(), from_text: read, to_text: ledger.write)
+live other_tabs = storage.watch(ledger_key, on.outside_change: catch_up())
+
+// The ledger as this tab last saved it, or tried to.
+var written = Ledger()
+
+// The saved text while it's damaged, so that it's told of just once.
+var damaged_text: Text? = none
+
+var today = device_date()
+
+task check_at_start { check_text() }
+
+// This looks again and again, since the device may sleep, or have its clock or its zone changed.
+task watch_the_date {
+  loop {
+    await sleep(20s)
+    @today = device_date()
+  }
+}
+
+fn device_date() -> Date { time.date(Clock.now() + 1m * Window.utc_offset_minutes()) }
+
+pub fn wins(dream: Recurring) -> Int { @saved.value.record(dream.id()).wins() }
+
+pub fn standing(dream: Recurring) -> Standing { @saved.value.record(dream.id()).standing(@today) }
+
+pub fn is_due(dream: Recurring) -> Bool { not dream.is_on_hold and standing(dream) == :due }
+
+// Saves the result of a race that has just ended. Returns false if it was only practice.
+pub fn count(dream: Recurring, is_won: Bool) -> Bool {
+  @today = device_date()
+  var next = newest()
+  if not next.count(dream.id(), Race { day: @today, is_won }) { return false }
+  save(next)
+  true
+}
+
+// Saves any results that couldn't be saved before, and mends any damage.
+pub fn save_pending() {
+  if @saved.has_failed or @damaged_text is not none { save(newest()) }
+}
+
+fn save(next: Ledger) {
+  if @damaged_text is some(text) { mend(text) }
+  @saved.set(next)
+  @written = next
+  check_text()
+}
+
+// The slot writes nothing while its value stays the same, so it would leave the damage there.
+fn mend(text: Str) {
+  _ = Storage.set(:local, "{ledger_key}.replaced", text)
+  _ = Storage.set(:local, ledger_key, ledger.write(ledger.read(text)))
+}
+
+// What's saved by now, even if this tab hasn't heard of it, with what this tab couldn't save.
+fn newest() -> Ledger {
+  check_text()
+  var joined = ledger.read(saved_text() else "")
+  if @saved.has_failed { joined.take_in(@written) } else { @saved.read_again() }
+  joined
+}
+
+// A save that another tab made at the same moment may have written over this one's. But a record
+// that's been damaged or erased isn't put back.
+fn catch_up() {
+  stored = newest()
+  if @saved.has_failed { return }
+  if saved_text() is none or @damaged_text is not none { @written = Ledger() }
+  var joined = copy stored
+  joined.take_in(@written)
+  if joined != stored { save(joined) }
+}
+
+fn check_text() {
+  text = saved_text()
+  if text == @damaged_text { return }
+  @damaged_text = if text is some(found) and ledger.is_damaged(found) { text } else { none }
+  if @damaged_text is not none { damage.tell() }
+}
+
+fn saved_text() -> Text? { Storage.get(:local, ledger_key) }
+
+fn read(text: Str) -> Ledger? { ledger.read(text) }
