@@ -5,6 +5,7 @@ import ./game
 import ./map { DreamMap }
 import ./rules/diary
 import ./rules/dream { Dream }
+import ./rules/lesson
 import ./rules/progress { Progress }
 import ./rules/refutation { Refutation }
 import ./rules/rerun { Rerun }
@@ -18,14 +19,15 @@ import ./theater
 with Speaker = BrowserSpeaker {}
 
 // The page keeps quiet because it doesn't know. Whatever a view, a drawing or a sound calls, at any
-// depth, it reaches the solver and the verdicts only by starting a dream, doing a deed, or refuting
-// a missed step that's been found.
+// depth, it reaches the solver and the verdicts only by starting a dream, doing a deed, refuting a
+// missed step that's been found, or asking for the lesson of a race that's over.
 claim never uses Solver.outcome except [
   diary.replay,
   Rerun.new,
   Progress.apply,
   refutation.of_missed_step,
   Refutation.after,
+  lesson.of,
 ]
 
 claim never uses Dream.verdict except [Progress.apply]

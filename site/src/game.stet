@@ -5,6 +5,7 @@ import worker
 import ./damage
 import ./results
 import ./rules/diary { Diary, Entry }
+import ./rules/lesson { Lesson }
 import ./rules/nights { Night }
 import ./rules/progress { Deed, Progress }
 import ./rules/recurring { Recurring }
@@ -43,6 +44,9 @@ pub live recurring_dream: Recurring? = @rerun?.of
 // Whether the last one to be finished was more than practice.
 pub var has_counted = false
 
+// Its lesson, once that's been earned.
+var earned: Lesson? = none
+
 // The night or the recurring dream that's on show, but for a move that's still playing out.
 pub var progress = @night_progress
 pub var subject = first_subject(@progress)
@@ -69,6 +73,15 @@ pub live position = match @subject {
   :present => @progress.position()
   :memory(id) => @progress.dream.before(id)
   :refuting(_, line) => line.position
+}
+
+// A lesson takes the place of the memory of its move.
+pub live shown_lesson: Lesson? = if @rerun is not none
+    and @earned is some(it)
+    and @subject == :memory(it.id) {
+  it
+} else {
+  none
 }
 
 pub live choices: List<Step> = if @is_busy or @subject is :memory(_) {
@@ -131,7 +144,12 @@ fn race(from: Step) {
   await theater.play_turn(before, from, next.dream.turn(next.here).reply)
   match next.position().winner() {
     some(:shadows) => await theater.collapse(next.position())
-    some(:sleepers) => sound.sunrise()
+    some(:sleepers) => {
+      sound.sunrise()
+
+      // The lesson is about to take them out of bed again.
+      if @rerun is not none { await sleep(700ms) }
+    }
     none => {}
   }
 
@@ -159,6 +177,7 @@ fn record(deed: Deed) -> Progress? {
 fn record_in_rerun(take next: Rerun, deed: Deed) -> Progress {
   next.apply(deed, edit @solver)
   @rerun = next
+  @earned = lesson.of(next, edit @solver)
   if deed is :play(_) and next.progress.position().winner() is some(winner) {
     @has_counted = can_dream(next.of) and results.count(next.of, winner == :sleepers)
 
@@ -252,6 +271,7 @@ pub fn open_dream(chosen: Recurring) {
   @solver = Solver()
   begun = Rerun(chosen, edit @solver)
   @rerun = begun
+  @earned = none
   show(begun.progress)
 }
 
@@ -309,6 +329,7 @@ fn show(take next: Progress) {
 
 // Where the player has something to do next.
 fn first_subject(progress: Progress) -> Subject {
+  if @rerun is not none and @earned is some(it) { return :memory(it.id) }
   if progress.position().winner() != :shadows { return :present }
   :memory(progress.found_step() else progress.suspects()[0])
 }

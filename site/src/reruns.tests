@@ -18,7 +18,7 @@ test "a dream starts before its missed step, counts on from there, and changes n
     play(tab, [from])
   }
 
-  expect headline(tab) == "You sleep till morning."
+  expect headline(tab) == "This time you sleep till morning."
   tab.click("Back to night 2")
   expect eyebrow(tab) == "Dreaming · move 2" and map_moves(tab) == "3?"
   expect listed(tab, 1) == "Won, with 2 jolts" and tab.stored(:local, "diary") == diary

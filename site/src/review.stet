@@ -90,7 +90,7 @@ view Back() {
     match game.phase {
       :dreaming => "Back to the race"
       :guessing | :awake => "Back to the missed step"
-      :morning => "Back to the morning"
+      :morning => if @is_night { "Back to the morning" } else { "Back to the lesson" }
     }
   </button>
 }
@@ -156,7 +156,7 @@ pub view Refuting(id: Int, line: Refutation) {
 }
 
 // Nothing was guessed if the player gave up, or had already found this step.
-fn praise(guesses: Int) -> Text {
+pub fn praise(guesses: Int) -> Text {
   match guesses {
     0 => "Wide awake"
     1 => "Found at the first guess"

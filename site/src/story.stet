@@ -7,18 +7,17 @@ import ./review { Guessing, Memory, MissedStep, Refuting }
 import ./rules/dream { start }
 import ./rules/nights
 import ./rules/stair { bed }
+import ./teaching { Teaching }
 import ./words
 
 pub view Story() {
   <section id="story" class="story panel" aria-label="The story" aria-live="polite" tabindex="-1">
     match game.subject {
+      _ if game.shown_lesson is some(lesson) => <Teaching lesson={lesson}/>
       :memory(id) if game.phase == :guessing => <Guessing id={id}/>
       :memory(id) if game.progress.told.get(id) == :missed => <MissedStep id={id}/>
       :memory(id) => <Memory id={id}/>
       :refuting(id, line) => <Refuting id={id} line={line}/>
-      :present if game.phase == :morning and game.recurring_dream is not none => <h2>
-        "You sleep till morning."
-      </h2>
       :present if game.phase == :morning => <Morning/>
       :present => <Dreaming/>
     }
@@ -38,7 +37,7 @@ view Dreaming() {
 
   <p class="eyebrow">
     match game.recurring_dream {
-      some(recurring) => "Recurring dream · night {recurring.night}, move {@number}"
+      some(recurring) => "{words.place_in(recurring, @number)}"
       none => "Dreaming · move {@number}"
     }
   </p>

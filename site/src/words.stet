@@ -1,5 +1,6 @@
 // How the page puts positions and moves into words.
 import ./rules/dream { Dream, Verdict }
+import ./rules/lesson { Line }
 import ./rules/progress { Progress }
 import ./rules/recurring { Recurring }
 import ./rules/stair { Position, Step, bed }
@@ -59,6 +60,12 @@ pub fn brief(position: Position, from: Step) -> Text {
   if to == bed { "{from} → bed" } else { "{from} → {to}" }
 }
 
+// Such as "2 → 1: you're home in 4 moves".
+pub fn line(position: Position, taught: Line) -> Text {
+  who = if taught.winner == :sleepers { "you're" } else { "shadows" }
+  "{brief(position, taught.move)}: {who} home in {taught.moves.with_noun("move", "moves")}"
+}
+
 pub table verdict(told: Verdict) -> Str {
   :held     => "still winnable"
   :missed   => "the missed step"
@@ -76,6 +83,10 @@ pub fn name_move(progress: Progress, id: Int, number: Int) -> Text {
 pub fn name_dream(dream: Recurring) -> Text {
   name = "Night {dream.night}, move {dream.first_move()}"
   if dream.rank == 1 { name } else { "{name} ({dream.rank})" }
+}
+
+pub fn place_in(dream: Recurring, number: Int) -> Text {
+  "Recurring dream · night {dream.night}, move {number}"
 }
 
 // The turn that led to a moment.
