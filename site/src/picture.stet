@@ -1,6 +1,7 @@
 // What the canvases should show, given the state of the game.
 import ./game
 import ./paint/brush
+import ./paint/forks { Fork }
 import ./paint/layout { Layout }
 import ./paint/route { Arrow }
 import ./paint/scene { Scene }
@@ -36,6 +37,7 @@ pub live scene = match theater.playing {
     choices: game.choices,
     warned: if game.subject == :present { game.progress.known_slips() } else { [] },
     arrow: arrow(),
+    forks: lesson_forks(),
   }
 }
 
@@ -47,6 +49,7 @@ pub live weather = match game.phase {
 }
 
 fn arrow() -> Arrow? {
+  if game.shown_lesson is not none { return none }
   if game.subject is :memory(id) {
     color = if game.progress.told.get(id) == :missed { brush.alarm } else { brush.candlelight }
     return Arrow { from: game.progress.dream.turn(id).move, color }
@@ -54,4 +57,13 @@ fn arrow() -> Arrow? {
 
   from = try @pointed
   if game.choices.has(from) { Arrow { from, color: brush.candlelight } } else { none }
+}
+
+fn lesson_forks() -> List<Fork> {
+  lesson = game.shown_lesson else return []
+  lesson.lines.map(line => Fork {
+    from: line.move,
+    wins: line.winner == :sleepers,
+    was_made: line.move == lesson.made,
+  })
 }

@@ -17,6 +17,7 @@ pub fn Color.css(self, opacity: F64 = 1.0) -> Text {
 
 pub const candlelight = Color { r: 255.0, g: 214.0, b: 140.0 }
 pub const alarm = Color { r: 255.0, g: 112.0, b: 120.0 }
+pub const mint = Color { r: 143.0, g: 227.0, b: 192.0 }
 pub const moonlight = Color { r: 205.0, g: 225.0, b: 255.0 }
 
 // A number from 0 to 1 that looks random, and is the same in every frame.

@@ -77,7 +77,7 @@ pub fn paint_arrow(pen: Pen, plan: Layout, position: Position, arrow: Arrow) {
   })
 }
 
-fn arrowhead(pen: Pen, tip: Point, heading: Point, color: Str) {
+pub fn arrowhead(pen: Pen, tip: Point, heading: Point, color: Str) {
   brush.at(pen, tip, 1.0, 1.0, () => {
     pen.rotate(heading.y.atan2(heading.x))
     brush.fill(pen, "M 6 0 L -13 9 L -9 0 L -13 -9 Z", color)

@@ -3,6 +3,7 @@ import browser
 import ../rules/stair { Position, Side, Step, bed }
 import ./brush { Pen, Point }
 import ./figures
+import ./forks { Fork }
 import ./layout { Layout }
 import ./route { Arrow }
 import ./steps
@@ -27,6 +28,7 @@ pub data Scene {
   // Those of them that the player has already found to lose.
   warned: List<Step> = [],
   arrow: Arrow? = none,
+  forks: List<Fork> = [],
 }
 
 pub fn paint(pen: Pen, scene: Scene, seconds: F64) {
@@ -52,6 +54,7 @@ pub fn paint(pen: Pen, scene: Scene, seconds: F64) {
   })
 
   if scene.arrow is some(arrow) { route.paint_arrow(pen, scene.layout, scene.position, arrow) }
+  forks.paint(pen, scene.layout, scene.position, scene.forks)
   if scene.motion is :walking(from, share) {
     route.paint_walker(pen, scene.layout, scene.position, from, share, seconds)
   }
