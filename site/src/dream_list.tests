@@ -1,8 +1,13 @@
-import test_tabs { css }
+import json
+import test_tabs { becomes_true, css }
 import ./helpers {
   diary_after, dreams_button, first_night, go_to_night, guess, listed_dreams, open_game, play,
   resume_at_the_start, second_night,
 }
+import ./rules/diary { Diary, Entry }
+import ./rules/nights { Night }
+import ./rules/progress { Deed, Progress }
+import ./rules/solver { Solver }
 
 with test_tabs
 
@@ -69,4 +74,31 @@ test "a night's dreams wait for its race and its guess, in every tab" {
     expect dreams_button(either) == "Recurring dreams · 3 due"
     expect listed_dreams(either) == [1, 2, 3].map(move => "Night 1, move {move} 0 of 3 · Due")
   }
+}
+
+// A diary in which each of the first nights was lost once, and then won.
+fn each_lost_and_won(count: Night) -> Text {
+  var diary = Diary()
+  for night in 1..=count {
+    var solver = Solver()
+    var progress = Progress(nights.dream_for(night, edit solver))
+    var losses = List<List<Deed>>()
+    helpers.find_losses(progress, 1, edit solver, edit losses)
+    for deed in losses[0] + [Deed.give_up, Deed.resume(0)] { progress.apply(deed, edit solver) }
+    while progress.phase() == :dreaming {
+      progress.apply(:play(solver.best_move(progress.position())), edit solver)
+    }
+
+    expect diary.write(night, Entry.of(progress))
+  }
+
+  json.encode(diary)
+}
+
+test "a diary of 200 nights opens before its dreams are counted, and shows no partial count" {
+  set_time_limit(120s)
+  tab = open_game(diary: each_lost_and_won(200))
+  expect tab.is_visible("Night 200 is won") and tab.is_visible("Recurring dreams")
+  expect becomes_true(5s, () => tab.has_text(css(".recurring"), "due"))
+  expect tab.is_visible("Recurring dreams · 200 due") and listed_dreams(tab).size == 200
 }

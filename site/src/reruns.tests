@@ -96,3 +96,10 @@ test "another tab's move on the open night doesn't disturb a dream, and is there
   tab.click("Back to night 2")
   expect map_moves(tab) == "3? 4?" and stair(tab) == stair(other)
 }
+
+test "nothing that's pressed at random breaks the page, from a lost dream onward" {
+  set_time_limit(120s)
+  tab = dream_move_3()
+  play(tab, [3, 2, 2])
+  tab.run_random_steps(60)
+}
