@@ -80,7 +80,12 @@ pub fn listed(tab: BrowserTab, night: Int) -> Text {
 }
 
 // Adds the ways to lose that begin with these moves, in the order of their rows on a map.
-pub fn find_losses(progress: Progress, count: Int, edit solver: Solver, edit losses: List<List<Deed>>) {
+pub fn find_losses(
+  progress: Progress,
+  count: Int,
+  edit solver: Solver,
+  edit losses: List<List<Deed>>,
+) {
   if progress.position().winner() == :shadows { losses.push(progress.deeds) }
   for from in progress.position().moves() {
     if losses.size == count { return }

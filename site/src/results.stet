@@ -72,15 +72,17 @@ fn newest() -> Ledger {
   joined
 }
 
-// A save that another tab made at the same moment may have written over this one's. But a record
-// that's been damaged or erased isn't put back.
+// Another tab's save may lack this one's results, if they couldn't be saved or it wrote over them.
+// But a record that's been damaged or erased isn't put back.
 fn catch_up() {
-  stored = newest()
-  if @saved.has_failed { return }
-  if saved_text() is none or @damaged_text is not none { @written = Ledger() }
-  var joined = copy stored
+  var joined = newest()
+  if saved_text() is none or @damaged_text is not none {
+    if not @saved.has_failed { @written = Ledger() }
+    return
+  }
+
   joined.take_in(@written)
-  if joined != stored { save(joined) }
+  if joined != @saved.value { save(joined) }
 }
 
 fn check_text() {

@@ -149,12 +149,23 @@ test "a result that can't be saved gets the notice, and goes in with the next sa
   play(tab, win)
   expect tab.screen().contains(unsaved) and standings(tab)[1] == "1 of 3 · Due tomorrow"
   tab.set_storage_full(false)
-  tab.store(:local, ledger_key, won_today(["9:"]))
+  tab.store(:local, ledger_key, won_today(["9:"]), is_heard: false)
   if is_next_a_move { tab.click("Back to night 2") } else { open_dream(tab, 1) }
   play(tab, if is_next_a_move { [4][..] } else { [3, 4, 4, 2][..] })
   expect not tab.screen().contains(unsaved)
   stored = ledger.read(tab.stored(:local, ledger_key) else "")
   expect stored.record("1:44").wins() == 1 and stored.record("9:").wins() == 1
+}
+
+test "a tab that couldn't save still follows another's results" {
+  set_time_limit(120s)
+  tab = dream_move_3()
+  tab.set_storage_full(true)
+  play(tab, win)
+  tab.set_storage_full(false)
+  tab.store(:local, ledger_key, won_today(["1:"]))
+  expect standings(tab) == ["1 of 3 · Due tomorrow", "1 of 3 · Due tomorrow"]
+  expect tab.stored(:local, ledger_key) == won_today(["1:", "1:44"])
 }
 
 test "a move that couldn't be saved goes in with the next result" {
