@@ -36,6 +36,8 @@ task survey_open_night {
 task survey_other_nights {
   run while not @out_of_date.is_empty()
 
+  // The open night is drawn before a worker is started.
+  await sleep(20ms)
   while not @out_of_date.is_empty() {
     pending = @out_of_date
     for batch in pending.chunks(pending.size.ceil_div(most_batches)) {
