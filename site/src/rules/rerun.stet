@@ -9,6 +9,7 @@ pub type Rerun { pub readonly of: Recurring, pub readonly progress: Progress }
   claim @progress.dream.position(start) == @of.position
 
 pub fn Rerun.new(take of: Recurring, edit solver: Solver) -> Rerun {
+  claim result.of == of
   claim result.progress.position() == of.position and can_win(result.progress.position())
   claim result.progress.phase() == :dreaming and result.progress.told.is_empty()
 
