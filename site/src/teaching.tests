@@ -1,4 +1,5 @@
 import test_tabs { BrowserTab, css, wait }
+import ./arrows { arrow, covered_numbers }
 import ./helpers {
   before_the_slip, diary_after, dream_move_3, eyebrow, first_night, headline, is_on_screen,
   open_dream, open_game, play, second_night, settle, stair,
@@ -82,37 +83,6 @@ test "each of the second night's dreams is won its own way, one after another" {
   expect eyebrow(tab) == "Night 2 is won"
 }
 
-// The name of the color at a point of the stair's picture, which is 640 wide.
-fn paint_at(tab: BrowserTab, zoom: F64, x: F64, y: F64) -> Text {
-  color = tab.color_at(css("#stair"), x * zoom, y * zoom)
-  match (color.r, color.g, color.b) {
-    (143, 227, 192) => "green"
-    (255, 112, 120) => "red"
-    (255, 214, 140) => "gold"
-    else => "other"
-  }
-}
-
-type Spot = (F64, F64)
-
-// Reads back the arrow that should run along this curve.
-fn arrow(tab: BrowserTab, tail: Spot, bend: Spot, tip: Spot) -> Text {
-  zoom = tab.bounding_box(css("#stair")).width / 640.0
-  color = paint_at(tab, zoom, tip.0, tip.1)
-  var painted = 0
-  for i in 0..10 {
-    t = 0.3 + 0.04 * F64(i)
-    (a, b, c) = ((1.0 - t) * (1.0 - t), 2.0 * t * (1.0 - t), t * t)
-    (x, y) = (a * tail.0 + b * bend.0 + c * tip.0, a * tail.1 + b * bend.1 + c * tip.1)
-    if paint_at(tab, zoom, x, y) == color { painted += 1 }
-  }
-
-  line = if painted == 10 { "solid" } else if painted > 1 { "dashed" } else { "missing" }
-  sign = if paint_at(tab, zoom, tail.0 - 4.0, tail.1 - 4.0) == color { "tick" } else { "cross" }
-  ring = if paint_at(tab, zoom, tail.0 + 24.5, tail.1) == "gold" { ", ringed" } else { "" }
-  "{line} {color} {sign}{ring}"
-}
-
 test "on any screen, three arrows can be told apart, and every button can be reached" {
   set_time_limit(120s)
   (width, height) = each((1280, 720), (360, 560), (800, 380))
@@ -120,9 +90,12 @@ test "on any screen, three arrows can be told apart, and every button can be rea
   tab.resize(width, height)
   open_dream(tab, 1)
   play(tab, [4, 2, 3, 2, 1])
-  expect arrow(tab, (238.0, 229.0), (78.0, 275.0), (199.0, 412.0)) == "solid green tick, ringed"
-  expect arrow(tab, (279.0, 336.0), (197.0, 355.0), (243.0, 412.0)) == "dashed red cross"
-  expect arrow(tab, (345.0, 551.0), (305.0, 579.0), (342.0, 664.0)) == "dashed red cross"
+  expect arrow(tab, (237.0, 229.0), (136.0, 235.0), (163.0, 305.0), (199.0, 412.0))
+    == "solid green tick, ringed"
+  expect arrow(tab, (278.0, 336.0), (220.0, 342.0), (243.0, 412.0), (243.0, 412.0))
+    == "dashed red cross"
+  expect arrow(tab, (345.0, 551.0), (326.0, 570.0), (342.0, 664.0), (342.0, 664.0))
+    == "dashed red cross"
 
   parts: List<Text> = [css("h1"), css(".night"), css(".recurring"), "Sound", css("#stair")]
   for index, part in parts {
@@ -141,4 +114,14 @@ test "on any screen, three arrows can be told apart, and every button can be rea
   open_dream(tab, 3)
   wait(1s)
   expect eyebrow(tab) == "Recurring dream · night 2, move 4" and is_on_screen(tab, css("#stair"))
+}
+
+test "the long arrow of night 1, move 1 leaves the steps' numbers clear" {
+  set_time_limit(120s)
+  tab = open_game(diary: diary_after([(1, first_night)]))
+  open_dream(tab, 1)
+  play(tab, [4, 4, 2, 3, 1, 1])
+  expect covered_numbers(tab).is_empty()
+  expect arrow(tab, (193.0, 146.0), (141.0, 159.0), (177.0, 242.0), (306.0, 664.0))
+    == "solid green tick, ringed"
 }

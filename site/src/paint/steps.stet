@@ -61,8 +61,10 @@ pub fn label(pen: Pen, text: Str, color: brush.Color) {
   brush.write(pen, text, -109.0, 20.5, 17, "#33203c")
 }
 
+pub const number_place = Point { x: -160.0, y: 14.0 }
+
 pub fn number(pen: Pen, step: Int) {
-  brush.write(pen, "{step}", -160.0, 14.0, 19, "rgb(235 230 255 / 0.85)")
+  brush.write(pen, "{step}", number_place.x, number_place.y, 19, "rgb(235 230 255 / 0.85)")
 }
 
 // The rail that ties the floating steps together. Unlike the rest, it's placed by the layout.
