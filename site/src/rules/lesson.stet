@@ -1,5 +1,7 @@
-// What a recurring dream teaches: how each move from one position ends with best play.
-import ./dream { can_win, start }
+// What a recurring dream or a won night's map teaches: how each move from one position ends with
+// best play.
+import ./dream { Dream, can_win, start }
+import ./progress { Progress }
 import ./rerun { Rerun }
 import ./solver { Solver, wins_within }
 import ./stair { Position, Side, Step }
@@ -49,10 +51,60 @@ pub fn of(rerun: Rerun, edit solver: Solver) -> Lesson? {
     :morning => progress.path()[0]
   }
 
-  position = progress.dream.before(id)
+  before_move(progress.dream, id, edit solver)
+}
+
+// Whether a night's map has a lesson for this move, now or once the race in hand is settled.
+pub fn is_earned(night: Progress, id: Int) -> Bool {
+  night.is_won() and night.told.get(id) is some(:held | :missed)
+}
+
+// The lesson for looking back at a move on a night's map.
+pub fn of_memory(night: Progress, id: Int, edit solver: Solver) -> Lesson? {
+  spec tree = night.dream
+  claim (result is not none)
+    == (night.is_won()
+      and night.told.get(id) is some(:held | :missed)
+      and every made in night.path() {
+        night.told.has(made) or tree.before(made) != tree.before(id)
+      })
+
+  claim if result is some(lesson) {
+    lesson.id == id and lesson.position == tree.before(id) and lesson.made == tree.turn(id).move
+  }
+
+  // No line gives away a slip of the attempt in hand that the player has yet to find.
+  claim if result is some(lesson) and tree.missed_step(night.here) is some(slip) {
+    night.found_step() == slip or lesson.position != tree.before(slip)
+  }
+
+  // The marked line never contradicts the move's mark on the map.
+  claim if result is some(lesson) {
+    every line in lesson.lines {
+      line.move != lesson.made or (line.winner == :sleepers) == (night.told.get(id) == :held)
+    }
+  }
+
+  if not is_earned(night, id) { return none }
+
+  // A sound move holds the lesson back too, or else its absence would tell of a slip.
+  position = night.dream.before(id)
+  if night.path().any(made => not night.told.has(made) and night.dream.before(made) == position) {
+    return none
+  }
+
+  before_move(night.dream, id, edit solver)
+}
+
+fn before_move(dream: Dream, id: Int, edit solver: Solver) -> Lesson {
+  proved require id != start and dream.has(id) and can_win(dream.before(id))
+  claim result.id == id and result.position == dream.before(id)
+  claim result.made == dream.turn(id).move
+
+  position = dream.before(id)
   var lines = List<Line>()
   for from in position.moves() { lines.push(line_of(position, from, edit solver)) }
-  Lesson { id, position, made: progress.dream.turn(id).move, lines }
+  Lesson { id, position, made: dream.turn(id).move, lines }
 }
 
 fn line_of(position: Position, move: Step, edit solver: Solver) -> Line {

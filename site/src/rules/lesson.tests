@@ -83,3 +83,78 @@ test "a repeated slip is answered as in its night, and its lesson agrees with a 
     }
   }
 }
+
+// The move on a night's map that ends this way from its start.
+fn mark(night: Progress, moves: Str) -> Int {
+  var id = start
+  for deed in plays(moves) {
+    :play(from) = deed else panic("it's a move")
+    id = night.dream.child(id, from) else panic("it's on the map")
+  }
+
+  id
+}
+
+fn recalled(night: Progress, moves: Str) -> List<Line>? {
+  var solver = Solver()
+  of_memory(night, mark(night, moves), edit solver)?.lines
+}
+
+test "a night that's never been won has no lesson for any move" {
+  night = attempted(1, ["4 4 3 2 2"])
+  for moves in ["4", "4 4", "4 4 3", "4 4 3 2"] { expect recalled(night, moves) is none }
+}
+
+test "a won night has one for a move that held or was missed, and for no other" {
+  night = attempted(1, ["4 4 3 2 2", "4 3", "4 4 2 3 1 1"])
+  for moves in ["4 4 3", "4 4 2"] { expect recalled(night, moves) == [loses(3, 3), wins(2, 4)] }
+  expect recalled(night, "4 4 2 3 1") == [wins(1, 2)]
+  for moves in ["4 4 3 2", "4 3"] { expect recalled(night, moves) is none }
+}
+
+test "a lesson waits only while it would judge a move of the attempt in hand" {
+  for moves in ["", "4", "4 4", "4 3 4 2 2"] {
+    expect recalled(attempted(1, ["4 4 2 3 1 1", moves]), "4 4") == [wins(4, 5), loses(3, 4)]
+  }
+
+  var solver = Solver()
+  var night = attempted(1, ["4 4 2 3 1 1", "4"])
+
+  // The guess is of the move after the slip.
+  for deed in plays("3 4 2 2") + [Deed.guess(8)] {
+    expect night.allows(deed)
+    night.apply(deed, edit solver)
+    expect recalled(night, "4 4") is none
+    expect recalled(night, "4") is not none and recalled(night, "4 4 2") is not none
+  }
+}
+
+test "it waits for a sound move too" {
+  // The win leaves the position before move 3 by step 3, and step 2 wins from there as well.
+  expect recalled(attempted(2, ["3 4 3 2 1 1", "3 4 2"]), "3 4 3") is none
+}
+
+test "it waits if the race has left the same position, reached by another way" {
+  expect recalled(attempted(3, ["4 3 1 4 2 2", "4 1 3"]), "4 3 1 4") is not none
+  expect recalled(attempted(3, ["4 3 1 4 2 2", "4 1 3 2"]), "4 3 1 4") is none
+}
+
+test "on any map, every lesson agrees with a slow model" (attempts: [[u8; 6]; 3]) {
+  var solver = Solver()
+  var night = attempted(Night(each(1, 2)), [])
+  finish(edit night, [], edit solver)
+  for picks in attempts {
+    night.apply(:resume(start), edit solver)
+    finish(edit night, picks, edit solver)
+    night.apply(:give_up, edit solver)
+  }
+
+  for id in 1..night.dream.moments.size {
+    lesson = of_memory(night, id, edit solver)
+    expect (lesson is none) == (needs(night.dream.before(id), :sleepers) is none)
+    for line in lesson?.lines else [] {
+      expect needs(night.dream.before(id).after(line.move), line.winner)
+        == line.moves - (if line.winner == :sleepers { 1 } else { 0 })
+    }
+  }
+}
