@@ -75,13 +75,28 @@ pub live position = match @subject {
   :refuting(_, line) => line.position
 }
 
-// A lesson takes the place of the memory of its move.
-pub live shown_lesson: Lesson? = if @rerun is not none
+// A recurring dream's lesson takes the place of the memory of its move.
+pub live dream_lesson: Lesson? = if @rerun is not none
     and @earned is some(it)
     and @subject == :memory(it.id) {
   it
 } else {
   none
+}
+
+// The night's move that's being looked back at, until its refutation sets the figures moving.
+live recalled: Int? = if @rerun is none and not @is_busy and @subject is :memory(id) {
+  id
+} else {
+  none
+}
+
+pub live night_lesson: Lesson? = lesson_of_memory(@progress, try @recalled)
+
+// A live value can't change the page's solver, so this has one of its own.
+fn lesson_of_memory(shown: Progress, id: Int) -> Lesson? {
+  var fresh = Solver()
+  lesson.of_memory(shown, id, edit fresh)
 }
 
 pub live choices: List<Step> = if @is_busy or @subject is :memory(_) {

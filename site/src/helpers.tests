@@ -173,3 +173,5 @@ pub fn dream_move_3() -> BrowserTab {
 }
 
 pub fn eyebrow(tab: BrowserTab) -> Text { tab.texts(css(".story .eyebrow")).join(" ") }
+
+pub fn lines(tab: BrowserTab) -> List<Text> { tab.texts(css(".lines li")) }

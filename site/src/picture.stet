@@ -22,6 +22,8 @@ task forget_pointed {
   @pointed = none
 }
 
+live shown_lesson = if game.recurring_dream is none { game.night_lesson } else { game.dream_lesson }
+
 pub live plan = Layout.of(game.progress.dream.position(start))
 
 pub live scene = match theater.playing {
@@ -49,7 +51,7 @@ pub live weather = match game.phase {
 }
 
 fn arrow() -> Arrow? {
-  if game.shown_lesson is not none { return none }
+  if @shown_lesson is not none { return none }
   if game.subject is :memory(id) {
     color = if game.progress.told.get(id) == :missed { brush.alarm } else { brush.candlelight }
     return Arrow { from: game.progress.dream.turn(id).move, color }
@@ -60,7 +62,7 @@ fn arrow() -> Arrow? {
 }
 
 fn lesson_forks() -> List<Fork> {
-  lesson = game.shown_lesson else return []
+  lesson = @shown_lesson else return []
   lesson.lines.map(line => Fork {
     from: line.move,
     wins: line.winner == :sleepers,

@@ -1,6 +1,7 @@
 // The story's cards for looking back: guessing the missed step, recalling a move, and seeing
 // it refuted.
 import ./game
+import ./lines { Lines }
 import ./picture
 import ./rules/progress { Progress }
 import ./rules/refutation { Refutation }
@@ -68,7 +69,11 @@ pub view Memory(id: Int) {
       none => "Move {@number} is still a mystery."
     }
   </h2>
-  <p>{words.recount(@progress.dream, id)}</p>
+  if game.night_lesson is some(lesson) {
+    <Lines lesson={lesson}/>
+  } else {
+    <p>{words.recount(@progress.dream, id)}</p>
+  }
   <p class="aside">
     match @progress.told.get(id) {
       some(:held) => "The race was still yours after it."
@@ -105,8 +110,12 @@ pub view MissedStep(id: Int) {
     if @is_latest { {praise(@progress.guesses)} } else { "Looking back" }
   </p>
   <h2>"Move {game.move_number(id)} is the step that woke you."</h2>
-  <p>{words.tell(@before, @move)}</p>
-  <p class="aside">"Before it, you could force a win. After it, nothing could save you."</p>
+  if game.night_lesson is some(lesson) {
+    <Lines lesson={lesson}/>
+  } else {
+    <p>{words.tell(@before, @move)}</p>
+    <p class="aside">"Before it, you could force a win. After it, nothing could save you."</p>
+  }
   for note in words.side_effects(@before, @move) {
     <p class="note">{note}</p>
   }

@@ -13,7 +13,7 @@ import ./words
 pub view Story() {
   <section id="story" class="story panel" aria-label="The story" aria-live="polite" tabindex="-1">
     match game.subject {
-      _ if game.shown_lesson is some(lesson) => <Teaching lesson={lesson}/>
+      _ if game.dream_lesson is some(lesson) => <Teaching lesson={lesson}/>
       :memory(id) if game.phase == :guessing => <Guessing id={id}/>
       :memory(id) if game.progress.told.get(id) == :missed => <MissedStep id={id}/>
       :memory(id) => <Memory id={id}/>

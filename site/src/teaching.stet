@@ -1,8 +1,8 @@
 // The card that ends a recurring dream, with its lesson.
-import icons { Icon }
 import ./dream_list { Standing }
 import ./dreams
 import ./game
+import ./lines { Lines }
 import ./review
 import ./rules/lesson { Lesson }
 import ./words
@@ -25,15 +25,7 @@ pub view Teaching(lesson: Lesson) {
     <p class="eyebrow">{review.praise(game.progress.guesses)}</p>
     <h2>"Move {@number} is the step that woke you."</h2>
   }
-  <ul class="lines" aria-label="Your choices at move {@number}">
-    for line in lesson.lines {
-      <li class={line.winner.name} aria-current={line.move == lesson.made}>
-        <Icon name={if line.winner == :sleepers { icons.check } else { icons.x }}/>
-        <span>{words.line(lesson.position, line)}</span>
-        if line.move == lesson.made { " " <small>"your move"</small> }
-      </li>
-    }
-  </ul>
+  <Lines lesson={lesson}/>
   if @current is some(dream) {
     <p class="standing aside">
       if game.has_counted { "That race counted. " } else { "That was practice. " }

@@ -1,13 +1,11 @@
 import test_tabs { BrowserTab, css, wait }
 import ./arrows { arrow, covered_numbers }
 import ./helpers {
-  before_the_slip, diary_after, dream_move_3, eyebrow, first_night, headline, is_on_screen,
+  before_the_slip, diary_after, dream_move_3, eyebrow, first_night, headline, is_on_screen, lines,
   open_dream, open_game, play, second_night, settle, stair,
 }
 
 with test_tabs
-
-fn lines(tab: BrowserTab) -> List<Text> { tab.texts(css(".lines li")) }
 
 test "a win shows the first position with every move, and offers this dream and the next" {
   set_time_limit(120s)
