@@ -2,8 +2,8 @@
 import test_tabs { BrowserTab, css, wait }
 import ./arrows { arrow, covered_numbers }
 import ./helpers {
-  before_the_slip, diary_after, dreams_button, first_night, headline, lines, listed_dreams, lose,
-  map_moves, open_game, play, resume_at_the_start, settle, stair,
+  before_the_slip, diary_after, dreams_button, first_night, guess, headline, lines, listed_dreams,
+  lose, map_moves, open_game, play, resume_at_the_start, settle, stair,
 }
 
 with test_tabs
@@ -129,4 +129,49 @@ test "a later loss lists its missed step once that's found, and its refutation h
   expect arrow_from_4(tab, (226.0, 370.0)).contains("other")
   tab.click("Back to the missed step")
   expect lines(tab) == taught
+}
+
+const waiting = "This race has moved on from here, so your other moves stay hidden until it's over."
+
+test "in a later race, only a list that would judge one of its moves waits, and says so" {
+  set_time_limit(120s)
+  tab = open_after([win, "4"])
+  look_at(tab, 2)
+  expect lines(tab).size == 2 and not tab.is_visible(waiting)
+  tab.click("Back to the race")
+  play(tab, [3])
+  look_at(tab, 2)
+  expect headline(tab) == "Move 2 held." and lines(tab).is_empty() and tab.is_visible(waiting)
+  expect arrow_from_3(tab).contains("other")
+  for place in [1, 3] {
+    look_at(tab, place)
+    expect lines(tab).size == 2 and not tab.is_visible(waiting)
+  }
+
+  look_at(tab, 7)
+  expect headline(tab) == "Move 2 is still a mystery." and not tab.is_visible(waiting)
+  resume_at_the_start(tab)
+  look_at(tab, 2)
+  expect lines(tab).size == 2
+}
+
+test "a missed step's list waits for a sound move, just as for a slip" {
+  tab = open_game(diary: diary_after([(2, ["4 3 3 3 1 1", "3 4 1 3 2 2", "3 4 2"])]))
+  tab.click("Move 3, from step 1 to the bed: the missed step")
+  expect lines(tab).is_empty() and tab.is_visible(waiting)
+}
+
+test "while a guess is owed, only the moves that are known to have held have lists" {
+  set_time_limit(120s)
+  tab = open_after([win, "4 4 3"])
+  play(tab, [2, 2])
+  expect lines(tab).is_empty()
+  tab.press("left")
+  expect headline(tab) == "Which step woke you?" and tab.has_text(css(".reading"), "look later")
+  expect lines(tab) == ["4 → 2: you're home in 5 moves your move", "3 → 2: shadows home in 4 moves"]
+  expect buttons(tab) == ["It was move 2", "Just show me"]
+  guess(tab, 4)
+  expect lines(tab).is_empty()
+  guess(tab, 3)
+  expect lines(tab) == ["3 → 2: shadows home in 3 moves your move", "2 → 1: you're home in 4 moves"]
 }

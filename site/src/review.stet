@@ -7,6 +7,8 @@ import ./rules/progress { Progress }
 import ./rules/refutation { Refutation }
 import ./words
 
+const waiting = "This race has moved on from here, so your other moves stay hidden until it's over."
+
 // A recurring dream can't be resumed.
 live is_night = game.recurring_dream is none
 
@@ -28,6 +30,7 @@ pub view Guessing(id: Int) {
       none => "{words.recount(@progress.dream, id)}"
     }
   </p>
+  if game.night_lesson is some(lesson) { <Lines lesson={lesson}/> }
   <div class="row">
     <button class="primary" disabled={@progress.told.has(id)} on.click={game.guess(id)}>
       "It was move {game.move_number(id)}"
@@ -76,6 +79,7 @@ pub view Memory(id: Int) {
   }
   <p class="aside">
     match @progress.told.get(id) {
+      _ if game.is_lesson_waiting => "{waiting}"
       some(:held) => "The race was still yours after it."
       some(_) if @is_night => "The race was already lost, so the dream can't resume here."
       some(_) => "The race was already lost."
@@ -114,7 +118,13 @@ pub view MissedStep(id: Int) {
     <Lines lesson={lesson}/>
   } else {
     <p>{words.tell(@before, @move)}</p>
-    <p class="aside">"Before it, you could force a win. After it, nothing could save you."</p>
+    <p class="aside">
+      if game.is_lesson_waiting {
+        "{waiting}"
+      } else {
+        "Before it, you could force a win. After it, nothing could save you."
+      }
+    </p>
   }
   for note in words.side_effects(@before, @move) {
     <p class="note">{note}</p>
