@@ -190,6 +190,7 @@ h1 { margin: 0; font-size: 2rem; font-weight: 400; font-style: italic; letter-sp
 .moves small { color: inherit }
 
 .reading { min-height: 3em }
+.lines ~ .reading { min-height: 0 }
 .reading b { font-weight: 600 }
 .reading .held { color: var(--held) }
 .reading .missed { color: var(--missed) }
@@ -241,6 +242,9 @@ h1 { margin: 0; font-size: 2rem; font-weight: 400; font-style: italic; letter-sp
   .story { min-height: 17rem }
   .story h2 { font-size: 1.35rem }
   .moves { gap: 0.25rem }
+
+  /* A list comes and goes as you look for the missed step, and mustn't push the buttons about. */
+  .lines:has(+ .moves) { order: 1 }
   .stage { position: relative; width: min(100%, 62dvh * 640 / 760) }
 }
 

@@ -122,6 +122,14 @@ pub fn is_on_screen(tab: BrowserTab, target: Str) -> Bool {
   is_inside(tab.bounding_box(target), tab.bounding_box(css(".sky")))
 }
 
+pub const chosen_mark = `.chart [aria-pressed="true"]`
+
+// Whether a mark is on the screen, and isn't scrolled out of its panel.
+pub fn shows_mark(tab: BrowserTab, selector: Str) -> Bool {
+  is_on_screen(tab, css(selector))
+    and is_inside(tab.bounding_box(css(selector)), tab.bounding_box(css(".map .scroller")))
+}
+
 // Attempts that leave two recurring dreams, and three. In each, the last one wins.
 pub const first_night: List<Str> = ["4 4 3 2 2", "3 4 4 2", "4 4 2 3 1 1"]
 

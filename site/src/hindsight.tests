@@ -2,8 +2,9 @@
 import test_tabs { BrowserTab, css, wait }
 import ./arrows { arrow, covered_numbers }
 import ./helpers {
-  before_the_slip, diary_after, dreams_button, first_night, guess, headline, lines, listed_dreams,
-  lose, map_moves, open_game, play, resume_at_the_start, settle, stair,
+  before_the_slip, chosen_mark, diary_after, dreams_button, first_night, guess, headline,
+  is_on_screen, lines, listed_dreams, lose, map_moves, open_dream, open_game, play,
+  resume_at_the_start, second_night, settle, shows_mark, stair,
 }
 
 with test_tabs
@@ -174,4 +175,90 @@ test "while a guess is owed, only the moves that are known to have held have lis
   expect lines(tab).is_empty()
   guess(tab, 3)
   expect lines(tab) == ["3 → 2: shadows home in 3 moves your move", "2 → 1: you're home in 4 moves"]
+}
+
+// Moves of the second night that have three lines. The last has two notes as well.
+const long_lists: List<(Text, List<Text>)> = [
+  (
+    "Move 3, from step 2 to the bed: still winnable",
+    [
+      "3 → 1: you're home in 4 moves",
+      "2 → bed: you're home in 4 moves your move",
+      "1 → bed: shadows home in 4 moves",
+    ],
+  ),
+  (
+    "Move 2, from step 1 to the bed: the missed step",
+    [
+      "4 → 2: you're home in 5 moves",
+      "3 → 2: shadows home in 4 moves",
+      "1 → bed: shadows home in 5 moves your move",
+    ],
+  ),
+  (
+    "Move 2, from step 3 to step 2: the missed step",
+    [
+      "4 → 2: you're home in 5 moves",
+      "3 → 2: shadows home in 4 moves your move",
+      "1 → bed: shadows home in 5 moves",
+    ],
+  ),
+]
+
+fn expect_within_reach(tab: BrowserTab, width: Int) {
+  wait(1s)
+  if width == 1280 {
+    expect is_on_screen(tab, css(".story")) and shows_mark(tab, chosen_mark)
+  }
+
+  expect not tab.overflows_horizontally(css("html"))
+  for target in [1, 2, 3].map(place => css(".lines li:nth-of-type({place})")) + buttons(tab) {
+    tab.hover(target)
+    expect is_on_screen(tab, target) and not tab.overflows_horizontally(target)
+  }
+}
+
+test "on any screen, every line and button can be reached, and a wide one shows the mark too" {
+  set_time_limit(120s)
+  (width, height) = each((1280, 720), (360, 560), (800, 380))
+  tab = open_game(diary: diary_after([(2, second_night)]))
+  tab.resize(width, height)
+  for (mark, expected) in long_lists {
+    tab.click(mark)
+    expect lines(tab) == expected
+    expect_within_reach(tab, width)
+  }
+}
+
+test "the card for guessing fits too, with a list and two rows of moves" {
+  set_time_limit(120s)
+  (width, height) = each((1280, 720), (360, 560), (800, 380))
+  tab = open_game(diary: diary_after([(2, ["4 3 3 3 1 1", "3 4 2 1 3"])]))
+  tab.resize(width, height)
+  play(tab, [2])
+  guess(tab, 3)
+  expect headline(tab) == "Which step woke you?" and lines(tab) == long_lists[0].1
+  expect_within_reach(tab, width)
+}
+
+test "a recurring dream has no list but its lesson, and leaves its night's lists as they were" {
+  set_time_limit(120s)
+  tab = open_game(diary: diary_after([(2, second_night)]))
+  marks = map_moves(tab)
+  open_dream(tab, 1)
+  play(tab, [3, 4, 2, 2])
+  tab.click("Just show me")
+  expect tab.texts(css(".standing")) == ["That race counted. 0 of 3 · Due"]
+  tab.click("Back to night 2")
+  expect headline(tab) == "You sleep till morning." and lines(tab).is_empty()
+  expect map_moves(tab) == marks and tab.is_visible("4 jolts")
+  for (mark, expected) in long_lists {
+    tab.click(mark)
+    expect lines(tab) == expected
+  }
+
+  open_dream(tab, 1)
+  play(tab, [4, 2, 3, 2, 1])
+  tab.press("right")
+  expect headline(tab) == "Move 3 held." and lines(tab).is_empty()
 }

@@ -15,3 +15,7 @@ li[aria-current="true"] { border-color: var(--candle) }
 li :global(svg) { flex: none; color: var(--missed) }
 .sleepers :global(svg) { color: var(--held) }
 small { margin-inline-start: auto; color: var(--candle); white-space: nowrap }
+
+/* The map gets what room the card leaves it. */
+.over-map { gap: 2px }
+.over-map li { padding-block: 1px }

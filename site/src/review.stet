@@ -17,9 +17,13 @@ pub view Guessing(id: Int) {
 
   <p class="eyebrow">"You jolt awake"</p>
   <h2>"Which step woke you?"</h2>
-  <p class="aside wide-only">
-    "The race was yours until one move threw it away. Look back through them."
-  </p>
+  if game.night_lesson is some(lesson) {
+    <Lines lesson={lesson}/>
+  } else {
+    <p class="aside wide-only">
+      "The race was yours until one move threw it away. Look back through them."
+    </p>
+  }
   <Moves chosen={id}/>
   <p class="reading">
     match @progress.told.get(id) {
@@ -30,7 +34,6 @@ pub view Guessing(id: Int) {
       none => "{words.recount(@progress.dream, id)}"
     }
   </p>
-  if game.night_lesson is some(lesson) { <Lines lesson={lesson}/> }
   <div class="row">
     <button class="primary" disabled={@progress.told.has(id)} on.click={game.guess(id)}>
       "It was move {game.move_number(id)}"

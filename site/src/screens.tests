@@ -1,19 +1,12 @@
 // Where things are, on screens of every size.
 import test_tabs { BoundingBox, BrowserTab, TestColor, css, wait }
 import ./helpers {
-  diary_with_jolts, go_to_night, is_inside, is_on_screen, lose, open_game, play, settle,
+  chosen_mark, diary_with_jolts, go_to_night, is_on_screen, lose, open_game, play, settle, shows_mark,
 }
 
 with test_tabs
 
 const latest_mark = `.chart [aria-current="step"]`
-const chosen_mark = `.chart [aria-pressed="true"]`
-
-// Whether a mark is on the screen, and isn't scrolled out of its panel.
-fn shows_mark(tab: BrowserTab, selector: Str) -> Bool {
-  is_on_screen(tab, css(selector))
-    and is_inside(tab.bounding_box(css(selector)), tab.bounding_box(css(".map .scroller")))
-}
 
 // A mark is right under the number that its card gives it, and that number is on the screen.
 fn expect_numbered(tab: BrowserTab, selector: Str) {
