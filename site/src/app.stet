@@ -20,7 +20,8 @@ with Speaker = BrowserSpeaker {}
 
 // The page keeps quiet because it doesn't know. Whatever a view, a drawing or a sound calls, at any
 // depth, it reaches the solver and the verdicts only by starting a dream, doing a deed, refuting a
-// missed step that's been found, or asking for a lesson, which never judges a race that's unsettled.
+// missed step that's been found, or asking for a lesson, which never judges a race that's
+// unsettled.
 claim never uses Solver.outcome except [
   diary.replay,
   Rerun.new,

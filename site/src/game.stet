@@ -94,9 +94,8 @@ live recalled: Int? = if @rerun is none and not @is_busy and @subject is :memory
 pub live night_lesson: Lesson? = lesson_of_memory(@progress, try @recalled)
 
 // Whether it has a lesson that's kept back for the sake of the race in hand.
-pub live is_lesson_waiting = @recalled is some(id)
-  and lesson.is_earned(@progress, id)
-  and @night_lesson is none
+pub live is_lesson_waiting =
+  @recalled is some(id) and lesson.is_earned(@progress, id) and @night_lesson is none
 
 // A live value can't change the page's solver, so this has one of its own.
 fn lesson_of_memory(shown: Progress, id: Int) -> Lesson? {

@@ -5,7 +5,11 @@ import ./rules/lesson { Lesson }
 import ./words
 
 pub view Lines(lesson: Lesson) {
-  <ul class="lines" class.over-map={game.recurring_dream is none} aria-label="Your choices at move {game.move_number(lesson.id)}">
+  <ul
+    class="lines"
+    class.over-map={game.recurring_dream is none}
+    aria-label="Your choices at move {game.move_number(lesson.id)}"
+  >
     for line in lesson.lines {
       <li class={line.winner.name} aria-current={line.move == lesson.made}>
         <Icon name={if line.winner == :sleepers { icons.check } else { icons.x }}/>

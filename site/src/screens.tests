@@ -1,7 +1,8 @@
 // Where things are, on screens of every size.
 import test_tabs { BoundingBox, BrowserTab, TestColor, css, wait }
 import ./helpers {
-  chosen_mark, diary_with_jolts, go_to_night, is_on_screen, lose, open_game, play, settle, shows_mark,
+  chosen_mark, diary_with_jolts, go_to_night, is_on_screen, lose, open_game, play, settle,
+  shows_mark,
 }
 
 with test_tabs
