@@ -183,3 +183,23 @@ pub fn dream_move_3() -> BrowserTab {
 pub fn eyebrow(tab: BrowserTab) -> Text { tab.texts(css(".story .eyebrow")).join(" ") }
 
 pub fn lines(tab: BrowserTab) -> List<Text> { tab.texts(css(".lines li")) }
+
+// Night 1 is lost, resumed at its missed step and won, which leaves the dream of its third move.
+pub fn jolted_win() -> BrowserTab {
+  tab = lose()
+  for control in ["Just show me", "Resume the dream here"] { tab.click(control) }
+  play(tab, [2, 3, 1, 1])
+  tab
+}
+
+// Wins the dream of night 1's third move, when that's the only one.
+pub fn win_the_dream(tab: BrowserTab) {
+  open_dream(tab, 1)
+  play(tab, [2, 3, 1, 1])
+}
+
+pub fn says_not_saved(tab: BrowserTab) -> Bool { tab.is_visible("Not saved") }
+
+pub fn has_failure_notice(tab: BrowserTab) -> Bool {
+  tab.screen().contains("Your changes couldn't be saved on this device.")
+}
