@@ -1,7 +1,9 @@
 import json
+import random
 import test_tabs { BoundingBox, BrowserTab, css, open_blank_tab, wait }
 import ./rules/diary { Diary, Entry }
 import ./rules/helpers as rules { attempted }
+import ./rules/ledger
 import ./rules/nights { Night }
 import ./rules/progress { Deed, Progress }
 import ./rules/solver { Solver }
@@ -25,6 +27,21 @@ pub fn play(tab: BrowserTab, moves: [Int]) {
     tab.press("{from}")
     settle()
   }
+}
+
+// Does one deed, whatever the page is showing.
+pub fn do_a_deed(tab: BrowserTab, edit rng: random.Rng) {
+  choices = tab.count(css(".landing"))
+  if choices > 0 {
+    tab.click(css(".landing:nth-of-type({1 + rng.below(choices)})"))
+  } else if tab.is_visible("Just show me") {
+    tab.click("Just show me")
+  } else {
+    tab.click(css(".chart button:nth-of-type(1)"))
+    tab.click("Resume the dream here")
+  }
+
+  settle()
 }
 
 pub fn go_to_night(tab: BrowserTab, night: Int) {
@@ -202,4 +219,13 @@ pub fn says_not_saved(tab: BrowserTab) -> Bool { tab.is_visible("Not saved") }
 
 pub fn has_failure_notice(tab: BrowserTab) -> Bool {
   tab.screen().contains("Your changes couldn't be saved on this device.")
+}
+
+pub fn saved_diary(tab: BrowserTab) -> Diary {
+  diary.read(tab.stored(:local, "diary") else "") else Diary()
+}
+
+// How many races of the dream of night 1's third move are saved.
+pub fn saved_races(tab: BrowserTab) -> Int {
+  ledger.read(tab.stored(:local, "recurring") else "").record("1:44").races.size
 }

@@ -1,25 +1,10 @@
 // Two tabs play a night each, while things go wrong with the browser's storage.
 import random
-import test_tabs { BrowserTab, css }
-import ./helpers { go_to_night, map_moves, open_game, settle }
+import test_tabs
+import ./helpers { do_a_deed, go_to_night, map_moves, open_game }
 import ./rules/diary
 
 with test_tabs
-
-// Does one deed, whatever the page is showing.
-fn do_a_deed(tab: BrowserTab, edit rng: random.Rng) {
-  choices = tab.count(css(".landing"))
-  if choices > 0 {
-    tab.click(css(".landing:nth-of-type({1 + rng.below(choices)})"))
-  } else if tab.is_visible("Just show me") {
-    tab.click("Just show me")
-  } else {
-    tab.click(css(".chart button:nth-of-type(1)"))
-    tab.click("Resume the dream here")
-  }
-
-  settle()
-}
 
 type Mishap = nothing | no_room | written_over
 
