@@ -93,10 +93,28 @@ h1 { margin: 0; font-size: 2rem; font-weight: 400; font-style: italic; letter-sp
 .stage {
   grid-area: stage;
   position: sticky;
-  top: 0;
+  top: var(--strip);
   place-self: start center;
-  width: min(100%, 100dvh * 640 / 760);
+  width: min(100%, (100dvh - var(--strip)) * 640 / 760);
+  margin-block: var(--strip) 0;
   aspect-ratio: 640 / 760;
+  --strip: 0px;
+}
+
+/* "Not saved" has a strip of its own along the stair, so it's in view with it and covers nothing. */
+.stage:has(.unsaved) { --strip: 1.6rem }
+
+.unsaved {
+  position: absolute;
+  inset: auto 0 100%;
+  width: fit-content;
+  margin: 0 auto;
+  padding-inline: 0.7rem;
+  border: 1px solid;
+  border-radius: 1rem;
+  background: var(--candle);
+  color: #171340;
+  font: 600 0.85rem/1.25rem var(--font-sans);
 }
 
 .stage canvas { display: block; width: 100%; height: 100% }
@@ -245,7 +263,18 @@ h1 { margin: 0; font-size: 2rem; font-weight: 400; font-style: italic; letter-sp
 
   /* A list comes and goes as you look for the missed step, and mustn't push the buttons about. */
   .lines:has(+ .moves) { order: 1 }
-  .stage { position: relative; width: min(100%, 62dvh * 640 / 760) }
+}
+
+/* A phone that's held upright. The stair scrolls away, and its foot is the last of it to go. */
+@media (max-width: 56rem) and (aspect-ratio < 3 / 2) {
+  .stage {
+    position: relative;
+    top: 0;
+    width: min(100%, 62dvh * 640 / 760);
+    margin-block: 0 var(--strip);
+  }
+
+  .unsaved { inset: 100% 0 auto }
 }
 
 /* A phone that's held sideways. */
@@ -259,7 +288,6 @@ h1 { margin: 0; font-size: 2rem; font-weight: 400; font-style: italic; letter-sp
     max-width: none;
   }
 
-  .stage { position: sticky; width: 100% }
   .moves { grid-template-columns: repeat(auto-fill, minmax(3.5rem, 1fr)) }
 
   /* The bed is too small to hold a notice, and the card can be scrolled out from under one. */

@@ -66,6 +66,7 @@ task check_at_start {
 }
 
 pub live history = diary.mended(@saved.value, @damaged_nights)
+pub live is_unsaved = @saved.has_failed or results.has_failed
 pub live is_busy = perform.running
 pub live phase = @progress.phase()
 

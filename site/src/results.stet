@@ -11,6 +11,8 @@ const ledger_key = "recurring"
 live saved = storage.slot(ledger_key, Ledger(), from_text: read, to_text: ledger.write)
 live other_tabs = storage.watch(ledger_key, on.outside_change: catch_up())
 
+pub live has_failed = @saved.has_failed
+
 // The ledger as this tab last saved it, or tried to.
 var written = Ledger()
 

@@ -55,6 +55,7 @@ pub view Stage() {
       on.mount={await run_stair(element)}
     ></canvas>
     for from in game.choices { <Landing from={from}/> }
+    if game.is_unsaved { <p class="unsaved" role="status">"Not saved"</p> }
   </div>
 }
 

@@ -70,6 +70,12 @@ view Morning() {
   live progress = game.progress
   live stranded = 3 - @progress.position().shadows.count_on(bed)
 
+  // On a phone, the button's focus would scroll "Not saved" away just as the player may leave.
+  task keep_warning_in_view {
+    await next_draw()
+    if game.is_unsaved { game.show_stair() }
+  }
+
   <p class="eyebrow">"Night {game.night} is won"</p>
   <h2>"You sleep till morning."</h2>
   <p>

@@ -2,9 +2,9 @@
 import random
 import test_tabs { css }
 import ./helpers {
-  diary_after, do_a_deed, first_night, open_dream, saved_diary, saved_races, go_to_night,
-  has_failure_notice, is_on_screen, jolted_win, listed, listed_dreams, map_moves, open_game, play,
-  says_not_saved, win_the_dream,
+  diary_with_jolts, resume_at_the_start, diary_after, do_a_deed, first_night, open_dream,
+  saved_diary, saved_races, go_to_night, has_failure_notice, is_on_screen, jolted_win, listed,
+  listed_dreams, map_moves, open_game, play, says_not_saved, win_the_dream,
 }
 
 with test_tabs
@@ -19,7 +19,7 @@ test "a win that isn't saved says so beside the stair, though the notice has bee
   tab.click("Dismiss")
   play(tab, [4, 2, 3, 1, 1])
   expect says_not_saved(tab) and not has_failure_notice(tab)
-  expect is_on_screen(tab, "Not saved") and is_on_screen(tab, css("#stair"))
+  expect is_on_screen(tab, css(".unsaved")) and is_on_screen(tab, css("#stair"))
   tab.click("On to night 2")
   play(tab, [4])
   expect says_not_saved(tab)
@@ -45,9 +45,40 @@ test "a result that isn't saved says so, back in the night too" {
   expect listed_dreams(tab) == ["Night 1, move 3 1 of 3 · Due tomorrow"]
 }
 
+test "the words cover nothing, and stay in view with the stair as the page is scrolled" {
+  set_time_limit(120s)
+  tab = open_game(diary: diary_with_jolts(25))
+  tab.set_storage_full(true)
+  resume_at_the_start(tab)
+  tab.click("Dismiss")
+  for (width, height) in [
+    (320, 480), (360, 560), (568, 320), (800, 380), (1280, 480), (1280, 720),
+  ] {
+    tab.resize(width, height)
+    for target in [css("h1"), css(".story h2"), css(".legend")] {
+      tab.hover(target)
+      expect is_on_screen(tab, css(".unsaved")) or not is_on_screen(tab, css("#stair"))
+      for other in [css("main > header"), css("#stair"), css(".side-panels")] {
+        expect not tab.bounding_box(css(".unsaved")).overlaps(tab.bounding_box(other))
+      }
+    }
+
+    resume_at_the_start(tab)
+    expect is_on_screen(tab, css(".unsaved")) and is_on_screen(tab, css("#stair"))
+    play(tab, [7])
+  }
+}
+
+test "a sound setting that isn't saved has only the notice" {
+  tab = open_game()
+  tab.set_storage_full(true)
+  tab.click("Sound")
+  expect has_failure_notice(tab) and not says_not_saved(tab)
+}
+
 type Save = deed | result | change_of_night
 
-test "whatever is saved, the words show just from a save that fails to one that works" {
+test "whatever is saved, the words show just while the storage lacks some of it" {
   set_time_limit(120s)
   var rng = random.new(each(1..=2))
   tab = open_game(diary: diary_after([(1, first_night), (2, [])]))
@@ -75,9 +106,9 @@ test "whatever is saved, the words show just from a save that fails to one that 
     }
 
     if has_failure_notice(tab) { tab.click("Dismiss") }
-    expect says_not_saved(tab) == is_full
     saved = saved_diary(tab)
     saved_deeds = saved.entry(2).deeds.size + saved.entry(3).deeds.size
-    expect says_not_saved(tab) or (saved_deeds == deeds and saved_races(tab) == races)
+    is_all_saved = saved_deeds == deeds and saved_races(tab) == races and saved.latest == night
+    expect says_not_saved(tab) == not is_all_saved and (is_all_saved or is_full)
   }
 }
