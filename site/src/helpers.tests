@@ -229,3 +229,8 @@ pub fn saved_diary(tab: BrowserTab) -> Diary {
 pub fn saved_races(tab: BrowserTab) -> Int {
   ledger.read(tab.stored(:local, "recurring") else "").record("1:44").races.size
 }
+
+// Clears the site's data. A tab that's frozen doesn't hear of that.
+pub fn erase(tab: BrowserTab, is_heard: Bool = true) {
+  for key in tab.stored_keys(:local) { tab.store(:local, key, none, is_heard: is_heard) }
+}
