@@ -1,8 +1,11 @@
 // What becomes of an open tab's nights and results when the site's data is cleared.
-import test_tabs { css }
+import test_tabs { BrowserTab, css }
 import ./helpers {
-  erase, eyebrow, go_to_night, jolted_win, listed_dreams, map_moves, open_game, play,
+  diary_after, first_night, open_dream, saved_diary, saved_races, says_not_saved, erase, eyebrow,
+  go_to_night, jolted_win, listed_dreams, map_moves, open_game, play,
 }
+import ./rules/helpers as rules { plays }
+import ./rules/ledger { Ledger }
 
 with test_tabs
 
@@ -30,4 +33,59 @@ test "choosing a night in a new tab brings back no erased night or recurring dre
   expect listed_dreams(tab).is_empty()
   tab.click(css(".night"))
   expect tab.texts(css(".nights small")) == List.filled(13, Text("Not yet dreamed"))
+}
+
+// What's done after the erasing.
+type Sequel = new_tab_moves | new_tab_leaves | new_tab_counts | moves | leaves | ends_dream
+
+// Does it, and gives the moves that night 2 should then have. The old tab had 4 3 there.
+fn go_on(old_tab: BrowserTab, sequel: Sequel) -> Str {
+  match sequel {
+    :new_tab_moves => {
+      new_tab = open_game()
+      go_to_night(new_tab, 2)
+      play(new_tab, [4])
+      expect map_moves(old_tab) == "4?" and map_moves(new_tab) == "4?"
+      return "4"
+    }
+    :new_tab_leaves => {
+      go_to_night(open_game(), 5)
+      expect map_moves(old_tab) == ""
+    }
+    :new_tab_counts => old_tab.store(:local, "recurring", ledger.write(Ledger()))
+    :moves => {
+      play(old_tab, [3])
+      return "4 3 3"
+    }
+    :leaves => go_to_night(old_tab, 1)
+    :ends_dream => play(old_tab, [2])
+  }
+
+  ""
+}
+
+test "whatever follows an erasing, heard or not, only what's played afterward is saved" {
+  set_time_limit(120s)
+  (sequel, is_heard) = (each(Sequel.all), each(true, false))
+  tab = open_game(diary: diary_after([(3, ["4"]), (1, first_night), (2, ["4"])]))
+  open_dream(tab, 2)
+  play(tab, [3, 2, 2])
+  tab.click("Back to night 2")
+  play(tab, [3])
+  expect saved_races(tab) == 1 and saved_diary(tab).entry(2).deeds == plays("4 3")
+  if sequel == :ends_dream {
+    open_dream(tab, 2)
+    play(tab, [3, 2])
+  }
+
+  erase(tab, is_heard: is_heard)
+  expect tab.stored_keys(:local).is_empty()
+  played = go_on(tab, sequel)
+
+  // This save would take in anything that the old tab still held.
+  go_to_night(tab, 4)
+  saved = saved_diary(tab)
+  expect saved.entry(1).deeds.is_empty() and saved.entry(3).deeds.is_empty()
+  expect saved.entry(2).deeds == plays(played) and saved_races(tab) == 0
+  expect listed_dreams(tab).is_empty() and not says_not_saved(tab)
 }
