@@ -3,6 +3,7 @@ import json
 import storage
 import worker
 import ./damage
+import ./erasing
 import ./results
 import ./rules/diary { Diary, Entry }
 import ./rules/lesson { Lesson }
@@ -36,6 +37,9 @@ var solver = Solver()
 pub var night: Night = @saved.value.latest
 var night_progress = diary.replay(@night, @saved.value.entry(@night).deeds)
 live entry = Entry.of(@night_progress)
+
+// Whether the open night's deeds have been erased. They're still shown, but only a deed saves them.
+var is_erased = false
 
 // The recurring dream that's being played. The open night waits behind it.
 var rerun: Rerun? = none
@@ -191,6 +195,7 @@ fn record(deed: Deed) -> Progress? {
   next.apply(deed, edit @solver)
   if not write(@night, Entry.of(next)) { return none }
   @night_progress = next
+  @is_erased = false
   next
 }
 
@@ -215,6 +220,7 @@ fn write(chosen: Night, written: Entry) -> Bool { save(it => it.write(chosen, wr
 
 // Every change to the saved diary goes through here.
 fn save<R: Owned>(change: pure fn(edit Diary) -> R) -> R {
+  erasing.check()
   check_text()
 
   // A slot that couldn't save stops following other tabs, and won't write over what they've saved
@@ -229,11 +235,12 @@ fn save<R: Owned>(change: pure fn(edit Diary) -> R) -> R {
 
   answer = @saved.change(change)
   @seen_text = saved_text()
+  erasing.stamp()
   results.save_pending()
   answer
 }
 
-fn saved_text() -> Text? { Storage.get(:local, diary_key) }
+pub fn saved_text() -> Text? { Storage.get(:local, diary_key) }
 
 // The slot sets damaged text aside by itself, but can't know that a deed isn't allowed.
 fn read_and_mend() -> Diary {
@@ -278,6 +285,7 @@ fn load(chosen: Night) {
   if chosen != @night { @solver = Solver() }
   @night = chosen
   @night_progress = diary.replay(chosen, @history.entry(chosen).deeds)
+  @is_erased = false
   check_night()
   if @rerun is not none { return }
   theater.clear()
@@ -297,6 +305,7 @@ pub fn open_dream(chosen: Recurring) {
 
 // This asks the newest diary, since the list of dreams may be behind another tab.
 fn can_dream(chosen: Recurring) -> Bool {
+  erasing.check()
   if not @saved.has_failed { @saved.read_again() }
   var newest = diary.read(saved_text() else "") else Diary()
   newest.take_in(@history)
@@ -311,12 +320,25 @@ pub fn back_to_night() {
   show(@night_progress)
 }
 
+pub fn forget_erased() {
+  @is_erased = not @entry.deeds.is_empty()
+  @damaged_nights.clear()
+  @saved.read_again()
+}
+
 fn catch_up() {
-  // A diary that's been erased, as when the site's data is cleared, isn't put back.
-  if @saved.found is none or @history.entry(@night).deeds == @entry.deeds { return }
+  erasing.check()
+  if @saved.found is none { return }
+  if @history.entry(@night).deeds == @entry.deeds {
+    @is_erased = false
+    return
+  }
 
   // A save that another tab made at the same moment may have written over this one's.
-  if @history.is_covered_by(@night, @entry.deeds) and write(@night, @entry) { return }
+  if not @is_erased and @history.is_covered_by(@night, @entry.deeds) and write(@night, @entry) {
+    return
+  }
+
   if @rerun is none { interrupt() }
   load(@night)
 }

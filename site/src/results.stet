@@ -2,6 +2,7 @@
 import storage
 import time { Date }
 import ./damage
+import ./erasing
 import ./rules/ledger { Ledger }
 import ./rules/recurring { Recurring }
 import ./rules/schedule { Race, Standing }
@@ -58,6 +59,7 @@ fn save(next: Ledger) {
   @saved.set(next)
   @written = next
   check_text()
+  erasing.stamp()
 }
 
 // The slot writes nothing while its value stays the same, so it would leave the damage there.
@@ -68,10 +70,16 @@ fn mend(text: Str) {
 
 // What's saved by now, even if this tab hasn't heard of it, with what this tab couldn't save.
 fn newest() -> Ledger {
+  erasing.check()
   check_text()
   var joined = ledger.read(saved_text() else "")
   if @saved.has_failed { joined.take_in(@written) } else { @saved.read_again() }
   joined
+}
+
+pub fn forget_erased() {
+  @written = Ledger()
+  @saved.read_again()
 }
 
 // Another tab's save may lack this one's results, if they couldn't be saved or it wrote over them.
@@ -94,6 +102,6 @@ fn check_text() {
   if @damaged_text is not none { damage.tell() }
 }
 
-fn saved_text() -> Text? { Storage.get(:local, ledger_key) }
+pub fn saved_text() -> Text? { Storage.get(:local, ledger_key) }
 
 fn read(text: Str) -> Ledger? { ledger.read(text) }
