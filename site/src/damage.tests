@@ -1,7 +1,9 @@
 // What the page makes of a diary that's been damaged.
 import json
 import test_tabs { BrowserTab, css }
-import ./helpers { go_to_night, headline, listed, map_moves, open_game, play, settle, stair }
+import ./helpers {
+  diary_after, go_to_night, headline, listed, map_moves, open_game, play, settle, stair,
+}
 import ./rules/diary { Diary }
 import ./rules/nights { Night }
 import ./rules/progress { Deed }
@@ -190,4 +192,24 @@ test "a sound diary, or none, has no notice on any night" {
 test "damage that's found twice has one notice" {
   tab = open_game(diary: win_with(`{"play":7}`).cut_last(']').0)
   expect map_moves(tab) == "4?" and notices(tab) == 1
+}
+
+test "a night whose number turns into another's costs that night nothing" {
+  set_time_limit(120s)
+  (first, second) = ("4 4 2 3 1 1", "4 3 3 3 1 1")
+  (won, blank) = ("Won without a jolt", "Not yet dreamed")
+  (moves, change, standings, map): ([Str; 2], [Str; 2], [Str; 2], Str) = each(
+    ([first, second], ["[[1,", "[[2,"], [blank, won], "4+ 3+ 3+ 3+ 1+ 1+"),
+    (["3", second], ["[[1,", "[[2,"], [blank, won], "4+ 3+ 3+ 3+ 1+ 1+"),
+    ([first, "3"], ["[[1,", "[[2,"], [blank, "Still dreaming"], "3?"),
+    ([first, second], [",[2,", ",[1,"], [won, blank], ""),
+  )
+
+  damaged = diary_after([(1, [moves[0]]), (2, [moves[1]])]).replace(change[0], change[1])
+  tab = open_game(diary: damaged)
+  expect notices(tab) == 1 and map_moves(tab) == map
+  go_to_night(tab, 3)
+  expect tab.stored(:local, "diary.replaced") == damaged
+  tab.reload()
+  expect listed(tab, 1) == standings[0] and listed(tab, 2) == standings[1]
 }
