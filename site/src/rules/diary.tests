@@ -1,3 +1,5 @@
+import ./helpers { plays }
+
 test "a night is written on to, and never over" {
   var diary = Diary {}
   expect diary.write(1, Entry { deeds: [:play(4)] })
@@ -101,6 +103,39 @@ test "wherever a diary is cut or has a bad character, only the rest of that nigh
       expect kept.entry(night).deeds == entry.deeds[..kept.entry(night).deeds.size]
     }
   }
+}
+
+// One of the copies of night 1: the first moves of an attempt, and then perhaps a flaw.
+type Flaw = nothing | bad_count | unreadable_deed | forbidden_deed
+data Twin { is_the_win: Bool, length: Int, flaw: Flaw } where 0 <= length <= 6
+type Twins = List<Twin> where 2 <= it.size <= 4
+
+fn Twin.moves(self) -> List<Deed> {
+  attempt = plays(if @is_the_win { "4 4 2 3 1 1" } else { "3 4 4 2" })
+  attempt[..min(@length, attempt.size)]
+}
+
+fn Twin.text(self) -> Text {
+  var deeds = @moves().map(deed => json.encode(deed))
+  if @flaw == :unreadable_deed { deeds += [`{"plax":4}`, `{"play":4}`] }
+  if @flaw == :forbidden_deed { deeds += [`{"play":7}`, `{"play":4}`] }
+  jolts = if @flaw == :bad_count { "x" } else { "9" }
+  `[1,{"deeds":[` + deeds.join(",") + `],"jolts":` + jolts + `,"is_won":true}]`
+}
+
+test "of a night's copies, the first of the longest stands, among the whole ones if there are any" (
+  twins: Twins,
+) {
+  whole = twins.filter(twin => twin.flaw is :nothing | :bad_count)
+  rivals = (if whole.is_empty() { twins[..] } else { whole[..] }).map(twin => twin.moves())
+  longest = rivals.first_where(moves => rivals.all(other => other.size <= moves.size))
+  text = with_entries(twins.map(twin => twin.text()) + [`[4,{"jolts":2}]`])
+  diary = read(text) else panic("some of it can be read")
+  kept = replay(1, diary.entry(1).deeds)
+  expect kept.deeds == longest and is_damaged(text) and diary.entry(4).jolts == 2
+
+  // Its counts may have been another night's.
+  expect diary.entry(1).jolts == kept.jolts() and diary.entry(1).is_won == kept.is_won()
 }
 
 const first_release_diary: Str = embed "../first-release-diary.json"
