@@ -1,8 +1,9 @@
 // What becomes of an open tab's nights and results when the site's data is cleared.
 import test_tabs { BrowserTab, css }
 import ./helpers {
-  diary_after, first_night, open_dream, saved_diary, saved_races, says_not_saved, erase, eyebrow,
-  go_to_night, jolted_win, listed_dreams, map_moves, open_game, play,
+  listed, win_the_dream, diary_after, first_night, open_dream, saved_diary, saved_races,
+  says_not_saved, erase, eyebrow, go_to_night, jolted_win, listed_dreams, map_moves, open_game,
+  play,
 }
 import ./rules/helpers as rules { plays }
 import ./rules/ledger { Ledger }
@@ -33,6 +34,22 @@ test "choosing a night in a new tab brings back no erased night or recurring dre
   expect listed_dreams(tab).is_empty()
   tab.click(css(".night"))
   expect tab.texts(css(".nights small")) == List.filled(13, Text("Not yet dreamed"))
+}
+
+test "after a failed save and an erasing, a move saves just its own night" {
+  set_time_limit(120s)
+  tab = jolted_win()
+  go_to_night(tab, 2)
+  win_the_dream(tab)
+  tab.click("Back to night 2")
+  tab.set_storage_full(true)
+  play(tab, [4])
+  erase(tab)
+  tab.set_storage_full(false)
+  play(tab, [3])
+  tab.reload()
+  expect listed(tab, 1) == "Not yet dreamed" and map_moves(tab) == "4? 3?"
+  expect listed_dreams(tab).is_empty()
 }
 
 // What's done after the erasing.
