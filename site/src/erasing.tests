@@ -1,9 +1,9 @@
 // What becomes of an open tab's nights and results when the site's data is cleared.
 import test_tabs { BrowserTab, css }
 import ./helpers {
-  listed, win_the_dream, diary_after, first_night, open_dream, saved_diary, saved_races,
-  says_not_saved, erase, eyebrow, go_to_night, jolted_win, listed_dreams, map_moves, open_game,
-  play,
+  has_failure_notice, settle, listed, win_the_dream, diary_after, first_night, open_dream,
+  saved_diary, saved_races, says_not_saved, erase, eyebrow, go_to_night, jolted_win, listed_dreams,
+  map_moves, open_game, play,
 }
 import ./rules/helpers as rules { plays }
 import ./rules/ledger { Ledger }
@@ -63,6 +63,7 @@ fn go_on(old_tab: BrowserTab, sequel: Sequel) -> Str {
       go_to_night(new_tab, 2)
       play(new_tab, [4])
       expect map_moves(old_tab) == "4?" and map_moves(new_tab) == "4?"
+      expect not says_not_saved(old_tab)
       return "4"
     }
     :new_tab_leaves => {
@@ -81,15 +82,22 @@ fn go_on(old_tab: BrowserTab, sequel: Sequel) -> Str {
   ""
 }
 
-test "whatever follows an erasing, heard or not, only what's played afterward is saved" {
-  set_time_limit(120s)
-  (sequel, is_heard) = (each(Sequel.all), each(true, false))
-  tab = open_game(diary: diary_after([(3, ["4"]), (1, first_night), (2, ["4"])]))
+// Counts a result, and moves on two nights. Night 2 is then open, with the moves 4 3.
+fn play_a_little(is_full: Bool) -> BrowserTab {
+  tab = open_game(diary: diary_after([(1, first_night), (2, ["4"]), (3, [])]))
+  tab.set_storage_full(is_full)
+  tab.click(css(".landing:nth-of-type(1)"))
+  settle()
   open_dream(tab, 2)
   play(tab, [3, 2, 2])
-  tab.click("Back to night 2")
+  go_to_night(tab, 2)
   play(tab, [3])
-  expect saved_races(tab) == 1 and saved_diary(tab).entry(2).deeds == plays("4 3")
+  tab.set_storage_full(false)
+  expect says_not_saved(tab) == is_full and saved_races(tab) == (if is_full { 0 } else { 1 })
+  tab
+}
+
+fn expect_forgotten(tab: BrowserTab, sequel: Sequel, is_heard: Bool) {
   if sequel == :ends_dream {
     open_dream(tab, 2)
     play(tab, [3, 2])
@@ -104,5 +112,32 @@ test "whatever follows an erasing, heard or not, only what's played afterward is
   saved = saved_diary(tab)
   expect saved.entry(1).deeds.is_empty() and saved.entry(3).deeds.is_empty()
   expect saved.entry(2).deeds == plays(played) and saved_races(tab) == 0
-  expect listed_dreams(tab).is_empty() and not says_not_saved(tab)
+  expect listed_dreams(tab).is_empty() and not says_not_saved(tab) and not has_failure_notice(tab)
+}
+
+test "whatever follows an erasing, heard or not, only what's played afterward is saved" {
+  set_time_limit(300s)
+  expect_forgotten(play_a_little(false), each(Sequel.all), each(true, false))
+}
+
+test "whatever follows an erasing, what couldn't be saved before it is dropped too" {
+  set_time_limit(300s)
+  expect_forgotten(play_a_little(true), each(Sequel.all), each(true, false))
+}
+
+test "a tab that has never saved can tell erasing from making room" {
+  set_time_limit(120s)
+  is_erased = each(true, false)
+  tab = open_game()
+  tab.store(:local, "filler", "x")
+  tab.set_storage_full(true)
+  play(tab, [4])
+  go_to_night(tab, 2)
+  play(tab, [4])
+  if is_erased { erase(tab) } else { tab.store(:local, "filler", none) }
+  tab.set_storage_full(false)
+  expect says_not_saved(tab) and map_moves(tab) == "4?"
+  play(tab, [3])
+  expect saved_diary(tab).entry(1).deeds == plays(if is_erased { "" } else { "4" })
+  expect saved_diary(tab).entry(2).deeds == plays("4 3") and not says_not_saved(tab)
 }
