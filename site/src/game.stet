@@ -31,11 +31,19 @@ pub fn Subject.move(self) -> Int? {
 
 const diary_key = "diary"
 
-live saved = storage.slot(diary_key, Diary(), from_text: diary.read, on.outside_change: catch_up())
+live saved = storage.slot(diary_key, Diary(), from_text: diary.read)
+live other_tabs = storage.watch(diary_key, on.outside_change: catch_up())
+
+// What's saved, with what this tab couldn't save. The slot's value won't do, since a slot that has
+// failed holds on to it even after an erasing.
+var held = @saved.value
+
+// Whether a save has failed, and some of it is still waiting.
+var has_failed = false
 
 var solver = Solver()
-pub var night: Night = @saved.value.latest
-var night_progress = diary.replay(@night, @saved.value.entry(@night).deeds)
+pub var night: Night = @held.latest
+var night_progress = diary.replay(@night, @held.entry(@night).deeds)
 live entry = Entry.of(@night_progress)
 
 // Whether the open night's deeds have been erased. They're still shown, but only a deed saves them.
@@ -61,16 +69,13 @@ var damaged_nights = Set<Night>()
 // The saved text as it was last seen, so that its damage is told of just once.
 var seen_text: Text? = none
 
-// The slot doesn't report another tab's text if it can't read any of it.
-live other_tabs = storage.watch(diary_key, on.outside_change: check_text())
-
 task check_at_start {
   check_text()
   check_night()
 }
 
-pub live history = diary.mended(@saved.value, @damaged_nights)
-pub live is_unsaved = @saved.has_failed or results.has_failed
+pub live history = diary.mended(@held, @damaged_nights)
+pub live is_unsaved = @has_failed or results.has_failed
 pub live is_busy = perform.running
 pub live phase = @progress.phase()
 
@@ -207,7 +212,7 @@ fn record_in_rerun(take next: Rerun, deed: Deed) -> Progress {
     @has_counted = can_dream(next.of) and results.count(next.of, winner == :sleepers)
 
     // Moves that couldn't be saved get another try.
-    if @has_counted and @saved.has_failed {
+    if @has_counted and @has_failed {
       save(_ => {})
       catch_up()
     }
@@ -221,19 +226,13 @@ fn write(chosen: Night, written: Entry) -> Bool { save(it => it.write(chosen, wr
 // Every change to the saved diary goes through here.
 fn save<R: Owned>(change: pure fn(edit Diary) -> R) -> R {
   erasing.check()
-  check_text()
-
-  // A slot that couldn't save stops following other tabs, and won't write over what they've saved
-  // since. It would never save again, unless it's given the two diaries joined. Nor can a damaged
-  // night be written on to until it's mended.
-  if @saved.has_failed or not @damaged_nights.is_empty() {
-    var joined = read_and_mend()
-    joined.take_in(@history)
-    @saved.set(joined)
-    if not @saved.has_failed { @damaged_nights.clear() }
-  }
-
-  answer = @saved.change(change)
+  var next = read_and_mend()
+  if @has_failed { next.take_in(@history) }
+  answer = change(edit next)
+  @saved.set(next)
+  @held = next
+  @has_failed = @saved.has_failed
+  if not @has_failed { @damaged_nights.clear() }
   @seen_text = saved_text()
   erasing.stamp()
   results.save_pending()
@@ -242,12 +241,24 @@ fn save<R: Owned>(change: pure fn(edit Diary) -> R) -> R {
 
 pub fn saved_text() -> Text? { Storage.get(:local, diary_key) }
 
-// The slot sets damaged text aside by itself, but can't know that a deed isn't allowed.
+// What's saved by now, even if this tab hasn't heard of it.
+fn read_saved() -> Diary? {
+  @saved.read_again()
+  check_text()
+
+  // A slot that couldn't save stops following other tabs.
+  if @saved.has_failed { diary.read(try saved_text()) } else { @saved.found }
+}
+
+// A damaged night can't be written on to until it's mended. The slot sets damaged text aside by
+// itself, but can't know that a deed isn't allowed.
 fn read_and_mend() -> Diary {
-  text = saved_text() else ""
-  stored = diary.read(text) else Diary()
+  stored = read_saved() else Diary()
   mended = diary.mended(stored, @damaged_nights)
-  if mended != stored { _ = Storage.set(:local, "{diary_key}.replaced", text) }
+  if mended != stored {
+    _ = Storage.set(:local, "{diary_key}.replaced", saved_text())
+  }
+
   mended
 }
 
@@ -305,9 +316,8 @@ pub fn open_dream(chosen: Recurring) {
 
 // This asks the newest diary, since the list of dreams may be behind another tab.
 fn can_dream(chosen: Recurring) -> Bool {
-  erasing.check()
-  if not @saved.has_failed { @saved.read_again() }
-  var newest = diary.read(saved_text() else "") else Diary()
+  catch_up()
+  var newest = read_saved() else Diary()
   newest.take_in(@history)
   dreams = survey_one(chosen.night, newest.entry(chosen.night).deeds).dreams
   dreams.any(it => it.id() == chosen.id() and not it.is_on_hold)
@@ -320,15 +330,22 @@ pub fn back_to_night() {
   show(@night_progress)
 }
 
+// Drops all but the open night.
 pub fn forget_erased() {
   @is_erased = not @entry.deeds.is_empty()
+  @has_failed = @has_failed and @is_erased
   @damaged_nights.clear()
-  @saved.read_again()
+  @held = read_saved() else Diary()
 }
 
 fn catch_up() {
   erasing.check()
-  if @saved.found is none { return }
+  found = read_saved()
+
+  // Unsaved moves wait for the next save, unless they've been erased or another tab has saved them.
+  if found is some(theirs) and (@is_erased or theirs.has_all_of(@history)) { @has_failed = false }
+  if not @has_failed { @held = found else Diary() }
+  if found is none { return }
   if @history.entry(@night).deeds == @entry.deeds {
     @is_erased = false
     return

@@ -12,7 +12,12 @@ const ledger_key = "recurring"
 live saved = storage.slot(ledger_key, Ledger(), from_text: read, to_text: ledger.write)
 live other_tabs = storage.watch(ledger_key, on.outside_change: catch_up())
 
-pub live has_failed = @saved.has_failed
+// What's saved, with what this tab couldn't save. The slot's value won't do, since a slot that has
+// failed holds on to it even after an erasing.
+var held = @saved.value
+
+// Whether a save has failed, and some of it is still waiting.
+pub var has_failed = false
 
 // The ledger as this tab last saved it, or tried to.
 var written = Ledger()
@@ -34,9 +39,9 @@ task watch_the_date {
 
 fn device_date() -> Date { time.date(Clock.now() + 1m * Window.utc_offset_minutes()) }
 
-pub fn wins(dream: Recurring) -> Int { @saved.value.record(dream.id()).wins() }
+pub fn wins(dream: Recurring) -> Int { @held.record(dream.id()).wins() }
 
-pub fn standing(dream: Recurring) -> Standing { @saved.value.record(dream.id()).standing(@today) }
+pub fn standing(dream: Recurring) -> Standing { @held.record(dream.id()).standing(@today) }
 
 pub fn is_due(dream: Recurring) -> Bool { not dream.is_on_hold and standing(dream) == :due }
 
@@ -49,7 +54,8 @@ pub fn count(dream: Recurring, is_won: Bool) -> Bool {
   true
 }
 
-// Saves any results that couldn't be saved before, and mends any damage.
+// Saves any results that couldn't be saved before, and mends any damage. If they've been erased
+// meanwhile, this just ends the slot's notice.
 pub fn save_pending() {
   if @saved.has_failed or @damaged_text is not none { save(newest()) }
 }
@@ -57,7 +63,9 @@ pub fn save_pending() {
 fn save(next: Ledger) {
   if @damaged_text is some(text) { mend(text) }
   @saved.set(next)
+  @held = next
   @written = next
+  @has_failed = @saved.has_failed
   check_text()
   erasing.stamp()
 }
@@ -72,14 +80,15 @@ fn mend(text: Str) {
 fn newest() -> Ledger {
   erasing.check()
   check_text()
-  var joined = ledger.read(saved_text() else "")
-  if @saved.has_failed { joined.take_in(@written) } else { @saved.read_again() }
-  joined
+  @held = ledger.read(saved_text() else "")
+  if @has_failed { @held.take_in(@written) }
+  @held
 }
 
 pub fn forget_erased() {
+  @held = ledger.read(saved_text() else "")
   @written = Ledger()
-  @saved.read_again()
+  @has_failed = false
 }
 
 // Another tab's save may lack this one's results, if they couldn't be saved or it wrote over them.
@@ -87,12 +96,12 @@ pub fn forget_erased() {
 fn catch_up() {
   var joined = newest()
   if saved_text() is none or @damaged_text is not none {
-    if not @saved.has_failed { @written = Ledger() }
+    if not @has_failed { @written = Ledger() }
     return
   }
 
   joined.take_in(@written)
-  if joined != @saved.value { save(joined) }
+  if @has_failed or joined != @held { save(joined) }
 }
 
 fn check_text() {

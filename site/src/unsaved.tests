@@ -69,6 +69,19 @@ test "the words cover nothing, and stay in view with the stair as the page is sc
   }
 }
 
+test "the words go once another tab has saved the same moves, and not before" {
+  set_time_limit(120s)
+  tab = open_game()
+  tab.set_storage_full(true)
+  play(tab, [4, 4])
+  tab.set_storage_full(false)
+  other = open_game()
+  play(other, [4])
+  expect says_not_saved(tab) and map_moves(tab) == "4? 4?" and not says_not_saved(other)
+  play(other, [4, 2])
+  expect not says_not_saved(tab) and map_moves(tab) == "4? 4? 2?"
+}
+
 test "a sound setting that isn't saved has only the notice" {
   tab = open_game()
   tab.set_storage_full(true)

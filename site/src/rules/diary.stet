@@ -51,6 +51,12 @@ pub fn Diary.is_covered_by(self, night: Night, deeds: [Deed]) -> Bool {
   written.size <= deeds.size and deeds[..written.size] == written
 }
 
+// Whether it has every deed of another diary, and opens on the same night.
+pub fn Diary.has_all_of(self, other: Diary) -> Bool {
+  @latest == other.latest
+    and other.entries.all((night, _) => other.is_covered_by(night, @entry(night).deeds))
+}
+
 // Returns false, and writes nothing, if that would erase anything.
 pub fn Diary.write(edit self, night: Night, entry: Entry) -> Bool {
   claim result == (old self).is_covered_by(night, entry.deeds)
