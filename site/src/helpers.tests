@@ -215,6 +215,26 @@ pub fn win_the_dream(tab: BrowserTab) {
   play(tab, [2, 3, 1, 1])
 }
 
+// How many characters Chromium keeps for a site, in its keys and their texts.
+const quota = 5 * 1024 * 1024
+const filler = "filler"
+
+// Opens the page with these keys and texts stored, and room for just so many more characters.
+// Unlike `set_storage_full`, that lets a shorter text replace a longer one. The filling has to come
+// first, since a page that has saved also has keys that a test can't see.
+pub fn open_with_room(room: Int, stored: [(Str, Str)]) -> BrowserTab {
+  tab = open_blank_tab(browser: "full")
+  tab.set_reduced_motion(true)
+  tab.set_frame_rate(1)
+  for (key, text) in stored { tab.store(:local, key, text) }
+  used = stored.sum(((key, text)) => key.size + text.size) + filler.size
+  tab.store(:local, filler, "x".repeat(quota - used - room))
+  tab.visit("/")
+  tab
+}
+
+pub fn make_room(tab: BrowserTab) { tab.store(:local, filler, none) }
+
 pub fn says_not_saved(tab: BrowserTab) -> Bool { tab.is_visible("Not saved") }
 
 pub fn has_failure_notice(tab: BrowserTab) -> Bool {
