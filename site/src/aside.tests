@@ -1,9 +1,10 @@
 // Damaged text is never written over until it has been set aside.
 import test_tabs
 import ./helpers {
-  diary_after, go_to_night, has_failure_notice, jolted_win, listed_dreams, make_room, map_moves,
-  open_with_room, play, says_not_saved, win_the_dream,
+  erase, saved_diary, diary_after, go_to_night, has_failure_notice, jolted_win, listed_dreams,
+  make_room, map_moves, open_with_room, play, says_not_saved, win_the_dream,
 }
+import ./rules/helpers as rules { plays }
 
 with test_tabs
 
@@ -42,4 +43,46 @@ test "damaged results stay until there's room to set them aside" {
   play(tab, [3])
   expect tab.stored(:local, "recurring.replaced") == damaged
   expect listed_dreams(tab) == ["Night 1, move 3 0 of 3 · Due"]
+}
+
+// Each kind of damage, with its key and the key that it's set aside under.
+fn each_damage() -> (Text, Text, Text) {
+  whole = win_with(`{"play":4}`)
+  each(
+    ("diary", win_with(`{"guess":1}`), "diary.replaced"),
+    ("diary", whole.cut_last('{').0, "diary.replaced"),
+    ("diary", whole.replace("deeds", "dexds"), "diary.replaced"),
+    ("diary", whole.replace("]]}", `],[1,{"deeds":[]}]]}`), "diary.replaced"),
+    ("diary", "not a diary".repeat(20), "diary.unread"),
+    ("recurring", "not a ledger".repeat(20), "recurring.replaced"),
+  )
+}
+
+test "whatever is damaged, a save fails if there's room for it but not to set the text aside" {
+  set_time_limit(300s)
+  (key, damaged, aside) = each_damage()
+  tab = open_with_room(aside.size + damaged.size - 1, [(key, damaged)])
+  go_to_night(tab, 2)
+  expect tab.stored(:local, key) == damaged and says_not_saved(tab) and has_failure_notice(tab)
+  tab.click("Dismiss")
+  play(tab, [4])
+  expect tab.stored(:local, key) == damaged and says_not_saved(tab) and not has_failure_notice(tab)
+  make_room(tab)
+  go_to_night(tab, 3)
+  expect tab.stored(:local, aside) == damaged and tab.stored(:local, key) != damaged
+  expect saved_diary(tab).entry(2).deeds == plays("4") and not says_not_saved(tab)
+}
+
+test "damaged text that's erased while it waits isn't set aside afterward" {
+  set_time_limit(300s)
+  (key, damaged, aside) = each_damage()
+  tab = open_with_room(0, [(key, damaged)])
+  go_to_night(tab, 2)
+  play(tab, [4])
+  erase(tab)
+  play(tab, [3])
+  expect tab.stored(:local, aside) is none and tab.stored(:local, key) != damaged
+  expect saved_diary(tab).entry(1).deeds.is_empty()
+  expect saved_diary(tab).entry(2).deeds == plays("4 3")
+  expect not says_not_saved(tab) and not has_failure_notice(tab)
 }
