@@ -1,8 +1,8 @@
 // Damaged text is never written over until it has been set aside.
 import test_tabs
 import ./helpers {
-  erase, saved_diary, diary_after, go_to_night, has_failure_notice, jolted_win, listed_dreams,
-  make_room, map_moves, open_with_room, play, says_not_saved, win_the_dream,
+  open_game, erase, saved_diary, diary_after, go_to_night, has_failure_notice, jolted_win,
+  listed_dreams, make_room, map_moves, open_with_room, play, says_not_saved, win_the_dream,
 }
 import ./rules/helpers as rules { plays }
 
@@ -71,6 +71,26 @@ test "whatever is damaged, a save fails if there's room for it but not to set th
   go_to_night(tab, 3)
   expect tab.stored(:local, aside) == damaged and tab.stored(:local, key) != damaged
   expect saved_diary(tab).entry(2).deeds == plays("4") and not says_not_saved(tab)
+}
+
+test "text that's no diary costs an open tab no night, unless that was erased first" {
+  set_time_limit(120s)
+  is_erased = each(true, false)
+  tab = open_game(diary: diary_after([(1, ["4"]), (2, ["4"])]))
+  if is_erased { erase(tab, is_heard: false) }
+  tab.store(:local, "diary", "not a diary")
+  play(tab, [3])
+  expect saved_diary(tab).entry(1).deeds == plays(if is_erased { "" } else { "4" })
+  expect tab.stored(:local, "diary.unread") == "not a diary"
+  expect tab.stored(:local, "diary.replaced") is none
+}
+
+test "a save that changes nothing still sets damaged text aside, and mends it" {
+  set_time_limit(120s)
+  (key, damaged, aside) = each_damage()
+  tab = open_with_room(5000, [(key, damaged)])
+  go_to_night(tab, 1)
+  expect tab.stored(:local, aside) == damaged and tab.stored(:local, key) != damaged
 }
 
 test "damaged text that's erased while it waits isn't set aside afterward" {

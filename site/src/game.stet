@@ -33,6 +33,8 @@ const diary_key = "diary"
 
 live saved = storage.slot(diary_key, Diary(), from_text: diary.read)
 live other_tabs = storage.watch(diary_key, on.outside_change: catch_up())
+live replaced = damage.shelf("{diary_key}.replaced")
+live unread = damage.shelf("{diary_key}.unread")
 
 // What's saved, with what this tab couldn't save. The slot's value won't do, since a slot that has
 // failed holds on to it even after an erasing.
@@ -68,6 +70,9 @@ var damaged_nights = Set<Night>()
 
 // The saved text as it was last seen, so that its damage is told of just once.
 var seen_text: Text? = none
+
+// The latest text that couldn't all be read.
+var damaged_text: Text? = none
 
 task check_at_start {
   check_text()
@@ -226,12 +231,23 @@ fn write(chosen: Night, written: Entry) -> Bool { save(it => it.write(chosen, wr
 // Every change to the saved diary goes through here.
 fn save<R: Owned>(change: pure fn(edit Diary) -> R) -> R {
   erasing.check()
-  var next = read_and_mend()
+  found = read_saved()
+  stored = found else @held
+
+  // A damaged night can't be written on to until it's mended.
+  var next = diary.mended(stored, @damaged_nights)
+  is_damaged = next != stored or @seen_text == @damaged_text
+  may_write = set_aside(if is_damaged { @seen_text } else { none }, found is none)
   if @has_failed { next.take_in(@history) }
   answer = change(edit next)
-  @saved.set(next)
+  if may_write {
+    // The slot writes nothing while its value stays the same, so it could leave the damage there.
+    if is_damaged { _ = Storage.set(:local, diary_key, json.encode(next)) }
+    @saved.set(next)
+  }
+
   @held = next
-  @has_failed = @saved.has_failed
+  @has_failed = not may_write or @saved.has_failed
   if not @has_failed { @damaged_nights.clear() }
   @seen_text = saved_text()
   erasing.stamp()
@@ -246,20 +262,22 @@ fn read_saved() -> Diary? {
   @saved.read_again()
   check_text()
 
-  // A slot that couldn't save stops following other tabs.
-  if @saved.has_failed { diary.read(try saved_text()) } else { @saved.found }
+  // The slot keeps its old value if it couldn't save, or can't read any of the text.
+  if @saved.has_failed or @saved.is_unreadable {
+    diary.read(try saved_text())
+  } else {
+    @saved.found
+  }
 }
 
-// A damaged night can't be written on to until it's mended. The slot sets damaged text aside by
-// itself, but can't know that a deed isn't allowed.
-fn read_and_mend() -> Diary {
-  stored = read_saved() else Diary()
-  mended = diary.mended(stored, @damaged_nights)
-  if mended != stored {
-    _ = Storage.set(:local, "{diary_key}.replaced", saved_text())
+// The diary's slot would do this by itself, but it goes on to save even if there was no room, and
+// can't know that a deed isn't allowed.
+fn set_aside(damaged: Str?, is_unread: Bool) -> Bool {
+  if is_unread {
+    @replaced.put(none) and @unread.put(damaged)
+  } else {
+    @unread.put(none) and @replaced.put(damaged)
   }
-
-  mended
 }
 
 fn check_text() {
@@ -269,7 +287,10 @@ fn check_text() {
   unseen = text else return
 
   // Text that's just as the page would write it is sound, and a long diary is slow to read again.
-  if unseen != json.encode(@saved.value) and diary.is_damaged(unseen) { damage.tell() }
+  if unseen != json.encode(@saved.value) and diary.is_damaged(unseen) {
+    @damaged_text = unseen
+    damage.tell()
+  }
 }
 
 // The open night is damaged if its replay stopped short.
@@ -340,12 +361,11 @@ pub fn forget_erased() {
 
 fn catch_up() {
   erasing.check()
-  found = read_saved()
+  found = read_saved() else return
 
   // Unsaved moves wait for the next save, unless they've been erased or another tab has saved them.
-  if found is some(theirs) and (@is_erased or theirs.has_all_of(@history)) { @has_failed = false }
-  if not @has_failed { @held = found else Diary() }
-  if found is none { return }
+  if @has_failed and (@is_erased or found.has_all_of(@history)) { @has_failed = false }
+  if not @has_failed { @held = found }
   if @history.entry(@night).deeds == @entry.deeds {
     @is_erased = false
     return

@@ -11,6 +11,7 @@ const ledger_key = "recurring"
 
 live saved = storage.slot(ledger_key, Ledger(), from_text: read, to_text: ledger.write)
 live other_tabs = storage.watch(ledger_key, on.outside_change: catch_up())
+live replaced = damage.shelf("{ledger_key}.replaced")
 
 // What's saved, with what this tab couldn't save. The slot's value won't do, since a slot that has
 // failed holds on to it even after an erasing.
@@ -55,24 +56,27 @@ pub fn count(dream: Recurring, is_won: Bool) -> Bool {
 }
 
 // Saves any results that couldn't be saved before, and mends any damage. If they've been erased
-// meanwhile, this just ends the slot's notice.
+// meanwhile, this just ends the notice.
 pub fn save_pending() {
-  if @saved.has_failed or @damaged_text is not none { save(newest()) }
+  if @saved.has_failed or @replaced.has_failed or @damaged_text is not none { save(newest()) }
 }
 
 fn save(next: Ledger) {
-  if @damaged_text is some(text) { mend(text) }
-  @saved.set(next)
+  may_write = @replaced.put(@damaged_text)
+  if may_write {
+    if @damaged_text is some(text) { mend(text) }
+    @saved.set(next)
+  }
+
   @held = next
   @written = next
-  @has_failed = @saved.has_failed
+  @has_failed = not may_write or @saved.has_failed
   check_text()
   erasing.stamp()
 }
 
 // The slot writes nothing while its value stays the same, so it would leave the damage there.
 fn mend(text: Str) {
-  _ = Storage.set(:local, "{ledger_key}.replaced", text)
   _ = Storage.set(:local, ledger_key, ledger.write(ledger.read(text)))
 }
 
