@@ -1,5 +1,8 @@
 # Reviews
 
+Bugs 1 to 4 below have been fixed, and the owner has settled every question. A failed save now
+leaves "Not saved" on the page, and the other behaviors stay.
+
 ## 9 January 2027, of 87a899f
 
 I found two bugs, both in what's saved, and none in the race, the verdicts or the lessons.
