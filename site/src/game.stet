@@ -236,13 +236,13 @@ fn save<R: Owned>(change: pure fn(edit Diary) -> R) -> R {
 
   // A damaged night can't be written on to until it's mended.
   var next = diary.mended(stored, @damaged_nights)
-  is_damaged = next != stored or @seen_text == @damaged_text
-  may_write = set_aside(if is_damaged { @seen_text } else { none }, found is none)
+  damaged = if next != stored or @seen_text == @damaged_text { @seen_text } else { none }
+  may_write = set_aside(damaged, found is none)
   if @has_failed { next.take_in(@history) }
   answer = change(edit next)
   if may_write {
     // The slot writes nothing while its value stays the same, so it could leave the damage there.
-    if is_damaged { _ = Storage.set(:local, diary_key, json.encode(next)) }
+    if damaged is not none { _ = Storage.set(:local, diary_key, json.encode(next)) }
     @saved.set(next)
   }
 
