@@ -1,5 +1,6 @@
 import test_tabs { becomes_true, css, wait }
-import ./helpers { headline, lose, open_game, play, settle, stair }
+import ./helpers/playing { lose, open_game, play, settle }
+import ./helpers/reading { headline, stair }
 import ./rules/nights { Night }
 
 with test_tabs

@@ -1,10 +1,10 @@
 // Damaged text is never written over until it has been set aside.
 import test_tabs
-import ./helpers {
-  open_game, erase, saved_diary, diary_after, go_to_night, has_failure_notice, jolted_win,
-  listed_dreams, make_room, map_moves, open_with_room, play, says_not_saved, win_the_dream,
-}
-import ./rules/helpers as rules { plays }
+import ./helpers/diaries { diary_after }
+import ./helpers/playing { go_to_night, jolted_win, open_game, play, win_the_dream }
+import ./helpers/reading { has_failure_notice, listed_dreams, map_moves, says_not_saved }
+import ./helpers/stored { erase, make_room, open_with_room, saved_diary }
+import ./rules/helpers { plays }
 
 with test_tabs
 

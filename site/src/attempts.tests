@@ -2,7 +2,8 @@
 // tree and no ids: each attempt is just its list of moves.
 import random
 import test_tabs { BrowserTab, css }
-import ./helpers { guess, headline, open_game, play, settle, stair }
+import ./helpers/playing { guess, open_game, play, settle }
+import ./helpers/reading { headline, stair }
 import ./rules/dream
 import ./rules/nights { Night }
 import ./rules/solver { Solver }

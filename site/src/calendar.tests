@@ -1,8 +1,6 @@
 import test_tabs { BrowserTab, css, wait }
-import ./helpers {
-  go_to_night, headline, listed, lose, map_moves, open_game, play, resume_at_the_start, settle,
-  stair,
-}
+import ./helpers/playing { go_to_night, lose, open_game, play, resume_at_the_start, settle }
+import ./helpers/reading { headline, listed, map_moves, stair }
 
 with test_tabs
 

@@ -1,9 +1,9 @@
 // What the page makes of a diary that's been damaged.
 import json
 import test_tabs { BrowserTab, css }
-import ./helpers {
-  diary_after, go_to_night, headline, listed, map_moves, open_game, play, settle, stair,
-}
+import ./helpers/diaries { diary_after }
+import ./helpers/playing { go_to_night, open_game, play, settle }
+import ./helpers/reading { headline, listed, map_moves, stair }
 import ./rules/diary { Diary }
 import ./rules/nights { Night }
 import ./rules/progress { Deed }

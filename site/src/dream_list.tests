@@ -1,9 +1,8 @@
 import json
 import test_tabs { becomes_true, css }
-import ./helpers {
-  diary_after, dreams_button, first_night, go_to_night, guess, listed_dreams, open_game, play,
-  resume_at_the_start, second_night,
-}
+import ./helpers/diaries { diary_after, find_losses, first_night, second_night }
+import ./helpers/playing { go_to_night, guess, open_game, play, resume_at_the_start }
+import ./helpers/reading { dreams_button, listed_dreams }
 import ./rules/diary { Diary, Entry }
 import ./rules/nights { Night }
 import ./rules/progress { Deed, Progress }
@@ -83,7 +82,7 @@ fn each_lost_and_won(count: Night) -> Text {
     var solver = Solver()
     var progress = Progress(nights.dream_for(night, edit solver))
     var losses = List<List<Deed>>()
-    helpers.find_losses(progress, 1, edit solver, edit losses)
+    find_losses(progress, 1, edit solver, edit losses)
     for deed in losses[0] + [Deed.give_up, Deed.resume(0)] { progress.apply(deed, edit solver) }
     while progress.phase() == :dreaming {
       progress.apply(:play(solver.best_move(progress.position())), edit solver)

@@ -1,11 +1,14 @@
 // What becomes of an open tab's nights and results when the site's data is cleared.
 import test_tabs { BrowserTab, css }
-import ./helpers {
-  has_failure_notice, settle, listed, win_the_dream, diary_after, first_night, open_dream,
-  saved_diary, saved_races, says_not_saved, erase, eyebrow, go_to_night, jolted_win, listed_dreams,
-  map_moves, open_game, play,
+import ./helpers/diaries { diary_after, first_night }
+import ./helpers/playing {
+  go_to_night, jolted_win, open_dream, open_game, play, settle, win_the_dream,
 }
-import ./rules/helpers as rules { plays }
+import ./helpers/reading {
+  eyebrow, has_failure_notice, listed, listed_dreams, map_moves, says_not_saved,
+}
+import ./helpers/stored { erase, saved_diary, saved_races }
+import ./rules/helpers { plays }
 import ./rules/ledger { Ledger }
 
 with test_tabs

@@ -1,16 +1,15 @@
-import test_tabs { css, wait }
-import ./helpers {
-  before_the_slip, go_to_night, headline, lose, map_moves, open_game, play, settle, stair,
-}
+import test_tabs { wait }
+import ./helpers/playing { go_to_night, lose, open_game, play, settle }
+import ./helpers/reading { before_the_slip, headline, map_moves, stair }
 
 with test_tabs
 
 test "a reload keeps the guesses, the branches and the place" {
   tab = lose()
-  helpers.guess(tab, 4)
+  playing.guess(tab, 4)
   tab.reload()
   expect headline(tab) == "Which step woke you?" and map_moves(tab) == "4? 4? 3? 2- 2-"
-  helpers.guess(tab, 3)
+  playing.guess(tab, 3)
   tab.click("Resume the dream here")
   tab.reload()
   expect stair(tab) == before_the_slip and map_moves(tab) == "4+ 4+ 3! 2- 2-"

@@ -1,10 +1,11 @@
 // What else could have been played, as a won night's map shows it.
 import test_tabs { BrowserTab, css, wait }
-import ./arrows { arrow, covered_numbers }
-import ./helpers {
-  before_the_slip, chosen_mark, diary_after, dreams_button, first_night, guess, headline,
-  is_on_screen, lines, listed_dreams, lose, map_moves, open_dream, open_game, play,
-  resume_at_the_start, second_night, settle, shows_mark, stair,
+import ./helpers/arrows { arrow, covered_numbers }
+import ./helpers/boxes { chosen_mark, is_on_screen, shows_mark }
+import ./helpers/diaries { diary_after, first_night, second_night }
+import ./helpers/playing { guess, lose, open_dream, open_game, play, resume_at_the_start, settle }
+import ./helpers/reading {
+  before_the_slip, dreams_button, headline, lines, listed_dreams, map_moves, stair,
 }
 
 with test_tabs

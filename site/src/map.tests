@@ -1,7 +1,6 @@
 import test_tabs { BrowserTab, css, role }
-import ./helpers {
-  before_the_slip, guess, headline, lose, map_moves, open_game, play, settle, stair,
-}
+import ./helpers/playing { guess, lose, open_game, play, settle }
+import ./helpers/reading { before_the_slip, headline, map_moves, stair }
 
 with test_tabs
 

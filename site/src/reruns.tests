@@ -1,8 +1,9 @@
 // Playing a recurring dream.
 import test_tabs { css, wait }
-import ./helpers {
-  before_the_slip, diary_after, dream_move_3, eyebrow, first_night, go_to_night, headline, listed,
-  listed_dreams, map_moves, open_dream, open_game, play, settle, stair,
+import ./helpers/diaries { diary_after, first_night }
+import ./helpers/playing { dream_move_3, go_to_night, open_dream, open_game, play, settle }
+import ./helpers/reading {
+  before_the_slip, eyebrow, headline, listed, listed_dreams, map_moves, stair,
 }
 
 with test_tabs

@@ -1,8 +1,9 @@
 import test_tabs { BrowserTab, css, open_blank_tab, wait }
-import ./helpers {
-  diary_after, dream_move_3, dreams_button, eyebrow, first_night, go_to_night, listed_dreams,
-  map_moves, open_dream, open_game, play, resume_at_the_start,
+import ./helpers/diaries { diary_after, first_night }
+import ./helpers/playing {
+  dream_move_3, go_to_night, open_dream, open_game, play, resume_at_the_start,
 }
+import ./helpers/reading { dreams_button, eyebrow, listed_dreams, map_moves }
 
 with test_tabs
 

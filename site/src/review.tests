@@ -1,5 +1,6 @@
 import test_tabs { BrowserTab, css, wait }
-import ./helpers { before_the_slip, guess, headline, lose, play, settle, stair }
+import ./helpers/playing { guess, lose, play, settle }
+import ./helpers/reading { before_the_slip, headline, stair }
 
 with test_tabs
 

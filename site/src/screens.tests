@@ -1,9 +1,8 @@
 // Where things are, on screens of every size.
 import test_tabs { BoundingBox, BrowserTab, TestColor, css, wait }
-import ./helpers {
-  chosen_mark, diary_with_jolts, go_to_night, is_on_screen, lose, open_game, play, settle,
-  shows_mark,
-}
+import ./helpers/boxes { chosen_mark, is_on_screen, shows_mark }
+import ./helpers/diaries { diary_with_jolts }
+import ./helpers/playing { go_to_night, lose, open_game, play, settle }
 
 with test_tabs
 

@@ -1,5 +1,5 @@
 import test_tabs { BrowserTab }
-import ./helpers { open_game, play }
+import ./helpers/playing { open_game, play }
 
 type Silence {}
 

@@ -1,8 +1,9 @@
 import test_tabs { BoundingBox, BrowserTab, TestColor, css, wait }
-import ./digits { read_digit }
-import ./helpers { go_to_night, guess, headline, lose, open_game, play, settle }
+import ./helpers/digits { read_digit }
+import ./helpers/playing { go_to_night, guess, lose, open_game, play, settle }
+import ./helpers/reading { headline }
 import ./rules/dream
-import ./rules/helpers as sketches { sketch_of }
+import ./rules/helpers { sketch_of }
 import ./rules/nights { Night }
 import ./rules/solver { Solver }
 import ./rules/stair { Position, bed }

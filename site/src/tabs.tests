@@ -1,7 +1,8 @@
 // Two tabs play a night each, while things go wrong with the browser's storage.
 import random
 import test_tabs
-import ./helpers { do_a_deed, go_to_night, map_moves, open_game }
+import ./helpers/playing { do_a_deed, go_to_night, open_game }
+import ./helpers/reading { map_moves }
 import ./rules/diary
 
 with test_tabs

@@ -1,9 +1,9 @@
-import test_tabs { BrowserTab, css, wait }
-import ./arrows { arrow, covered_numbers }
-import ./helpers {
-  before_the_slip, diary_after, dream_move_3, eyebrow, first_night, headline, is_on_screen, lines,
-  open_dream, open_game, play, second_night, settle, stair,
-}
+import test_tabs { css, wait }
+import ./helpers/arrows { arrow, covered_numbers }
+import ./helpers/boxes { is_on_screen }
+import ./helpers/diaries { diary_after, first_night, second_night }
+import ./helpers/playing { dream_move_3, open_dream, open_game, play, settle }
+import ./helpers/reading { before_the_slip, eyebrow, headline, lines, stair }
 
 with test_tabs
 

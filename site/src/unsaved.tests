@@ -1,11 +1,14 @@
 // The words that stay on the page for as long as something isn't saved.
 import random
 import test_tabs { css }
-import ./helpers {
-  diary_with_jolts, resume_at_the_start, diary_after, do_a_deed, first_night, open_dream,
-  saved_diary, saved_races, go_to_night, has_failure_notice, is_on_screen, jolted_win, listed,
-  listed_dreams, map_moves, open_game, play, says_not_saved, win_the_dream,
+import ./helpers/boxes { is_on_screen }
+import ./helpers/diaries { diary_after, diary_with_jolts, first_night }
+import ./helpers/playing {
+  do_a_deed, go_to_night, jolted_win, open_dream, open_game, play, resume_at_the_start,
+  win_the_dream,
 }
+import ./helpers/reading { has_failure_notice, listed, listed_dreams, map_moves, says_not_saved }
+import ./helpers/stored { saved_diary, saved_races }
 
 with test_tabs
 
