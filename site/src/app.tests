@@ -1,6 +1,6 @@
 import test_tabs { becomes_true, css, wait }
 import ./helpers/playing { lose, open_game, play, settle }
-import ./helpers/reading { headline, stair }
+import ./helpers/reading { headline, listed_nights, stair }
 import ./rules/nights { Night }
 
 with test_tabs
@@ -56,8 +56,7 @@ test "the winning line ends in the morning" {
   expect tab.texts(css(".tally dd")) == ["0", "1 in 16"]
   tab.click("On to night 2")
   expect tab.is_visible("Night 2 · Company on the Stairs") and tab.count(css(".chart button")) == 0
-  tab.click(css(".night"))
-  expect tab.texts(css(".nights small"))[..2] == ["Won without a jolt", "Not yet dreamed"]
+  expect listed_nights(tab)[..2] == ["Won without a jolt", "Not yet dreamed"]
 }
 
 test "the last night that can be numbered has a morning too, and no night after it" {

@@ -1,17 +1,12 @@
 // Damaged text is never written over until it has been set aside.
 import test_tabs
-import ./helpers/diaries { diary_after }
+import ./helpers/diaries { diary_after, win_with }
 import ./helpers/playing { go_to_night, jolted_win, open_game, play, win_the_dream }
 import ./helpers/reading { has_failure_notice, listed_dreams, map_moves, says_not_saved }
 import ./helpers/stored { erase, make_room, open_with_room, saved_diary }
 import ./rules/helpers { plays }
 
 with test_tabs
-
-// Night 1 was won, and then its second deed turned into this.
-fn win_with(deed: Str) -> Text {
-  diary_after([(1, ["4 4 2 3 1 1"])]).replace(`{"play":4},{"play":2}`, deed + `,{"play":2}`)
-}
 
 test "a damaged diary stays until there's room to set it aside, and the moves wait with it" {
   set_time_limit(120s)

@@ -3,7 +3,7 @@
 import random
 import test_tabs { BrowserTab, css }
 import ./helpers/playing { guess, open_game, play, settle }
-import ./helpers/reading { headline, stair }
+import ./helpers/reading { eyebrow, headline, stair }
 import ./rules/dream
 import ./rules/nights { Night }
 import ./rules/solver { Solver }
@@ -74,7 +74,7 @@ test "over many attempts, the page names each missed step, and resumes just befo
 
     tab.click("See the refutation")
     settle()
-    expect tab.texts(css(".story .eyebrow")) == ["The refutation of move {sound + 1}"]
+    expect eyebrow(tab) == "The refutation of move {sound + 1}"
     expect stair(tab)
       == words.describe(position_after(night, moves[..sound + 1], edit solver), height)
 
@@ -82,7 +82,7 @@ test "over many attempts, the page names each missed step, and resumes just befo
     moves.truncate(sound)
     if rng.below(2) == 0 { tab.reload() }
     expect stair(tab) == words.describe(position_after(night, moves, edit solver), height)
-    expect tab.texts(css(".story .eyebrow")) == ["Dreaming · move {sound + 1}"]
+    expect eyebrow(tab) == "Dreaming · move {sound + 1}"
   }
 
   // The walk has to get some way before it wins.

@@ -1,10 +1,11 @@
 // What the page makes of a diary that's been damaged.
 import json
 import test_tabs { BrowserTab, css }
-import ./helpers/diaries { diary_after }
+import ./helpers/diaries { diary_after, win_with }
 import ./helpers/playing { go_to_night, open_game, play, settle }
-import ./helpers/reading { headline, listed, map_moves, stair }
+import ./helpers/reading { eyebrow, headline, listed, map_moves, stair }
 import ./rules/diary { Diary }
+import ./rules/helpers { first_release_diary }
 import ./rules/nights { Night }
 import ./rules/progress { Deed }
 
@@ -14,19 +15,11 @@ const notice = "Part of your diary couldn't be read, so some moves may be missin
 
 fn notices(tab: BrowserTab) -> Int { tab.screen().split_text(notice).list().size - 1 }
 
-// The first night was won by 4 4 2 3 1 1, and then its second deed turned into this one.
-fn win_with(second_deed: Str) -> Text {
-  `{"latest":1,"entries":[[1,{"deeds":[{"play":4},`
-    + second_deed
-    + `,{"play":2},{"play":3},{"play":1},{"play":1}],"jolts":0,"is_won":true}],`
-    + `[2,{"deeds":[{"play":4}]}]]}`
-}
-
 test "a saved deed that isn't allowed ends its night there, and the night can be played on" {
   set_time_limit(120s)
-  damaged = win_with(each(`{"play":7}`, `{"guess":1}`, `{"resume":5}`))
+  damaged = win_with(each(`{"play":7}`, `{"guess":1}`, `{"resume":5}`), has_night_2: true)
   tab = open_game(diary: damaged)
-  expect tab.texts(css(".story .eyebrow")) == ["Dreaming · move 2"] and map_moves(tab) == "4?"
+  expect eyebrow(tab) == "Dreaming · move 2" and map_moves(tab) == "4?"
   expect listed(tab, 1) == "Still dreaming" and notices(tab) == 1
   play(tab, [4, 2, 3, 1, 1])
   expect headline(tab) == "You sleep till morning."
@@ -94,7 +87,7 @@ test "wherever a deed isn't allowed, and however it's found, just the deeds befo
 }
 
 test "moves on a damaged night wait for room, and are saved beside another tab's" {
-  damaged = win_with(`{"play":7}`)
+  damaged = win_with(`{"play":7}`, has_night_2: true)
   tab = open_game(diary: damaged)
   tab.set_storage_full(true)
   play(tab, [4, 2])
@@ -107,7 +100,7 @@ test "moves on a damaged night wait for room, and are saved beside another tab's
 }
 
 test "two tabs that find the same damage go on with one dream, even when both move at once" {
-  damaged = win_with(`{"play":7}`)
+  damaged = win_with(`{"play":7}`, has_night_2: true)
   first = open_game(diary: damaged)
   second = open_game()
   first.press("4")
@@ -177,8 +170,6 @@ test "a diary that's cut short has the notice, and keeps the moves before the cu
   expect notices(tab) == 1 and map_moves(tab) == "4? 4?"
 }
 
-const first_release_diary: Str = embed "first-release-diary.json"
-
 test "a sound diary, or none, has no notice on any night" {
   set_time_limit(120s)
   diary: Str? = each(none, `{"latest":12}`, `{"latest":1,"entries":[]}`, first_release_diary)
@@ -190,7 +181,7 @@ test "a sound diary, or none, has no notice on any night" {
 }
 
 test "damage that's found twice has one notice" {
-  tab = open_game(diary: win_with(`{"play":7}`).cut_last(']').0)
+  tab = open_game(diary: win_with(`{"play":7}`, has_night_2: true).cut_last(']').0)
   expect map_moves(tab) == "4?" and notices(tab) == 1
 }
 

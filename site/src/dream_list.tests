@@ -4,6 +4,7 @@ import ./helpers/diaries { diary_after, find_losses, first_night, second_night }
 import ./helpers/playing { go_to_night, guess, open_game, play, resume_at_the_start }
 import ./helpers/reading { dreams_button, listed_dreams }
 import ./rules/diary { Diary, Entry }
+import ./rules/helpers { first_release_diary }
 import ./rules/nights { Night }
 import ./rules/progress { Deed, Progress }
 import ./rules/solver { Solver }
@@ -42,8 +43,6 @@ test "an older diary gets its dreams in order, with no notice, whichever night i
 
   expect tab.count(css(".toast")) == 0
 }
-
-const first_release_diary: Str = embed "first-release-diary.json"
 
 test "the first release's diary has dreams for just its night that's won" {
   expect listed_dreams(open_game(diary: first_release_diary))

@@ -5,7 +5,7 @@ import ./helpers/playing {
   go_to_night, jolted_win, open_dream, open_game, play, settle, win_the_dream,
 }
 import ./helpers/reading {
-  eyebrow, has_failure_notice, listed, listed_dreams, map_moves, says_not_saved,
+  eyebrow, has_failure_notice, listed, listed_dreams, listed_nights, map_moves, says_not_saved,
 }
 import ./helpers/stored { erase, saved_diary, saved_races }
 import ./rules/helpers { plays }
@@ -35,8 +35,7 @@ test "choosing a night in a new tab brings back no erased night or recurring dre
   go_to_night(tab, 2)
   tab.reload()
   expect listed_dreams(tab).is_empty()
-  tab.click(css(".night"))
-  expect tab.texts(css(".nights small")) == List.filled(13, Text("Not yet dreamed"))
+  expect listed_nights(tab) == List.filled(13, Text("Not yet dreamed"))
 }
 
 test "after a failed save and an erasing, a move saves just its own night" {

@@ -1,6 +1,7 @@
 import test_tabs { wait }
 import ./helpers/playing { go_to_night, lose, open_game, play, settle }
 import ./helpers/reading { before_the_slip, headline, map_moves, stair }
+import ./rules/helpers { first_release_diary }
 
 with test_tabs
 
@@ -16,8 +17,6 @@ test "a reload keeps the guesses, the branches and the place" {
 }
 
 // Like rules/saves.tests, this pins what people have saved, so its answers must never change.
-const first_release_diary: Str = embed "first-release-diary.json"
-
 test "a diary from the first release opens with the same maps, at the same places" {
   tab = open_game(diary: first_release_diary)
   expect map_moves(tab) == "4! 5- 5- 3- 3- 3- 1- 5- 5- 1- 5?"

@@ -1,6 +1,6 @@
 import test_tabs { BrowserTab, css, role }
 import ./helpers/playing { guess, lose, open_game, play, settle }
-import ./helpers/reading { before_the_slip, headline, map_moves, stair }
+import ./helpers/reading { before_the_slip, eyebrow, headline, map_moves, stair }
 
 with test_tabs
 
@@ -21,7 +21,7 @@ test "a slip looks just like a sound move" {
   expect headline(slipped) == "Move 3 is still a mystery."
   expect slipped.texts(css(".story button")) == ["Back to the race"]
   slipped.click("Back to the race")
-  expect slipped.texts(css(".story .eyebrow")) == ["Dreaming · move 4"]
+  expect eyebrow(slipped) == "Dreaming · move 4"
 }
 
 test "each resumed dream adds a branch, and the earlier ones stay" {
@@ -56,7 +56,7 @@ test "the map resumes at an earlier move that held, and never after the missed s
   tab.click("Move 2, from step 4 to step 2: still winnable")
   remembered = stair(tab)
   tab.click("Resume the dream here")
-  expect stair(tab) == remembered and tab.texts(css(".story .eyebrow")) == ["Dreaming · move 2"]
+  expect stair(tab) == remembered and eyebrow(tab) == "Dreaming · move 2"
   play(tab, [3])
   expect map_moves(tab) == "4+ 4+ 3! 2- 2- 3?"
 }

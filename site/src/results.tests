@@ -1,9 +1,10 @@
-import test_tabs { BrowserTab, css, open_blank_tab, wait }
+import test_tabs { BrowserTab, css, wait }
 import ./helpers/diaries { diary_after, first_night }
 import ./helpers/playing {
   dream_move_3, go_to_night, open_dream, open_game, play, resume_at_the_start,
 }
-import ./helpers/reading { dreams_button, eyebrow, listed_dreams, map_moves }
+import ./helpers/reading { dreams_button, eyebrow, has_failure_notice, listed_dreams, map_moves }
+import ./helpers/stored { saved_ledger }
 
 with test_tabs
 
@@ -48,12 +49,7 @@ test "an open page notices the device's midnight" {
 
   // A test begins just after 09:00 UTC.
   (zone, until_midnight) = each(("Asia/Tokyo", 6h), ("America/Los_Angeles", 23h))
-  tab = open_blank_tab()
-  tab.set_time_zone(zone)
-  tab.set_reduced_motion(true)
-  tab.set_frame_rate(1)
-  tab.store(:local, "diary", diary_after([(1, first_night)]))
-  tab.visit("/")
+  tab = open_game(time_zone: zone, diary: diary_after([(1, first_night)]))
   expect after(tab, win) == "1 of 3 · Due tomorrow"
   leave_for(tab, until_midnight - 1m)
   expect standings(tab)[1] == "1 of 3 · Due tomorrow"
@@ -140,21 +136,19 @@ test "a result that's written over is saved again, and one that's erased isn't" 
   expect standings(tab)[1] == "0 of 3 · Due" and tab.stored(:local, ledger_key) is none
 }
 
-const unsaved = "Your changes couldn't be saved on this device."
-
 test "a result that can't be saved gets the notice, and goes in with the next save of any kind" {
   set_time_limit(120s)
   is_next_a_move = each(true, false)
   tab = dream_move_3()
   tab.set_storage_full(true)
   play(tab, win)
-  expect tab.screen().contains(unsaved) and standings(tab)[1] == "1 of 3 · Due tomorrow"
+  expect has_failure_notice(tab) and standings(tab)[1] == "1 of 3 · Due tomorrow"
   tab.set_storage_full(false)
   tab.store(:local, ledger_key, won_today(["9:"]), is_heard: false)
   if is_next_a_move { tab.click("Back to night 2") } else { open_dream(tab, 1) }
   play(tab, if is_next_a_move { [4][..] } else { [3, 4, 4, 2][..] })
-  expect not tab.screen().contains(unsaved)
-  stored = ledger.read(tab.stored(:local, ledger_key) else "")
+  expect not has_failure_notice(tab)
+  stored = saved_ledger(tab)
   expect stored.record("1:44").wins() == 1 and stored.record("9:").wins() == 1
 }
 
@@ -175,7 +169,7 @@ test "a move that couldn't be saved goes in with the next result" {
   tab.set_storage_full(true)
   play(tab, [3])
   tab.set_storage_full(false)
-  expect after(tab, win) == "1 of 3 · Due tomorrow" and not tab.screen().contains(unsaved)
+  expect after(tab, win) == "1 of 3 · Due tomorrow" and not has_failure_notice(tab)
   tab.reload()
   expect map_moves(tab) == "3?"
 }

@@ -1,6 +1,7 @@
 import test_tabs { BrowserTab, css, wait }
-import ./helpers/playing { guess, lose, play, settle }
-import ./helpers/reading { before_the_slip, headline, stair }
+import ./helpers/boxes { is_on_screen }
+import ./helpers/playing { guess, lose, play, race_again, settle }
+import ./helpers/reading { before_the_slip, eyebrow, headline, stair }
 
 with test_tabs
 
@@ -30,7 +31,7 @@ test "wrong guesses say which way to look, until the right one" {
   expect tab.texts(css(".moves button:not([data-verdict]) b")) == ["3"]
   guess(tab, 3)
   expect headline(tab) == "Move 3 is the step that woke you."
-  expect tab.texts(css(".story .eyebrow")) == ["Found in 3 guesses"]
+  expect eyebrow(tab) == "Found in 3 guesses"
 }
 
 test "someone who gives up is shown the missed step" {
@@ -38,7 +39,7 @@ test "someone who gives up is shown the missed step" {
   guess(tab, 1)
   tab.click("Just show me")
   expect headline(tab) == "Move 3 is the step that woke you." and stair(tab) == before_the_slip
-  expect tab.texts(css(".story .eyebrow")) == ["Wide awake"]
+  expect eyebrow(tab) == "Wide awake"
 }
 
 test "the refutation answers every try, and resuming forgets them" {
@@ -57,7 +58,7 @@ test "the refutation answers every try, and resuming forgets them" {
 
   tab.click("Resume the dream")
   expect stair(tab) == before_the_slip
-  expect tab.texts(css(".story .eyebrow")) == ["Dreaming · move 3"]
+  expect eyebrow(tab) == "Dreaming · move 3"
   expect tab.texts(css(".reading .missed")) == ["3"]
   play(tab, [2, 3, 1, 1])
   expect headline(tab) == "You sleep till morning."
@@ -89,11 +90,6 @@ test "the same slip again needs no guess" {
   expect headline(tab) == "Move 3 is the step that woke you."
 }
 
-fn is_stair_in_view(tab: BrowserTab, window_height: F64) -> Bool {
-  box = tab.bounding_box(css("#stair"))
-  box.y > -1.0 and box.y + box.height < window_height + 1.0
-}
-
 test "on a phone that's held sideways, a refutation is played out where it can be seen" {
   tab = lose()
   tab.resize(740, 360)
@@ -102,7 +98,7 @@ test "on a phone that's held sideways, a refutation is played out where it can b
   settle()
   tab.click("Play it out")
   wait(300ms)
-  expect is_stair_in_view(tab, 360.0)
+  expect is_on_screen(tab, css("#stair"))
 }
 
 test "whatever sets the figures moving brings the stair back into view" {
@@ -122,33 +118,24 @@ test "whatever sets the figures moving brings the stair back into view" {
     "2",
   ] {
     tab.hover(css(".legend"))
-    expect not is_stair_in_view(tab, 560.0)
+    expect not is_on_screen(tab, css("#stair"))
     if control.to_int() is none { tab.click(control) } else { tab.press(control) }
     wait(300ms)
-    expect is_stair_in_view(tab, 560.0)
+    expect is_on_screen(tab, css("#stair"))
     settle()
   }
-}
-
-// Finds the slip of the first attempt, resumes there, and plays the move that holds.
-fn race_again() -> BrowserTab {
-  tab = lose()
-  tab.click("Just show me")
-  tab.click("Resume the dream here")
-  play(tab, [2])
-  tab
 }
 
 const old_slip = "Move 3, from step 3 to step 2: the missed step"
 
 test "an old refutation has a way back to the race in hand" {
-  tab = race_again()
+  tab = race_again([2])
   saved = tab.stored(:local, "diary")
   tab.click(old_slip)
   tab.click("See the refutation")
   settle()
   tab.click("Back to the race")
-  expect tab.texts(css(".story .eyebrow")) == ["Dreaming · move 4"]
+  expect eyebrow(tab) == "Dreaming · move 4"
   expect stair(tab)
     == "Step 4, stone: empty. Step 3, mist: 1 sleepwalker and 1 shadow. Step 2, stone: empty. "
       + "Step 1, mist: 1 sleepwalker and 1 shadow. The bed: 1 sleepwalker and 1 shadow."
@@ -166,8 +153,7 @@ test "however far one looks back, one button returns to the same place, and save
     ([1, 3, 2], "Back to the missed step"),
   )
 
-  tab = race_again()
-  play(tab, moves)
+  tab = race_again([2] + moves)
   if tab.is_visible("Just show me") { tab.click("Just show me") }
   before = place(tab)
 

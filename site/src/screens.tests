@@ -2,7 +2,7 @@
 import test_tabs { BoundingBox, BrowserTab, TestColor, css, wait }
 import ./helpers/boxes { chosen_mark, is_on_screen, shows_mark }
 import ./helpers/diaries { diary_with_jolts }
-import ./helpers/playing { go_to_night, lose, open_game, play, settle }
+import ./helpers/playing { go_to_night, lose, open_game, play, resume_at_the_start, settle }
 
 with test_tabs
 
@@ -69,8 +69,7 @@ test "where both panels fit, the map follows whatever the player does" {
   }
 
   // A new branch from the start is drawn below all the others.
-  tab.click(css(".chart button:nth-of-type(1)"))
-  tab.click("Resume the dream here")
+  resume_at_the_start(tab)
   play(tab, [4])
   expect_in_sight(tab, latest_mark)
   tab.click(css(".chart button:nth-of-type(1)"))

@@ -3,7 +3,7 @@ import random
 import test_tabs
 import ./helpers/playing { do_a_deed, go_to_night, open_game }
 import ./helpers/reading { map_moves }
-import ./rules/diary
+import ./helpers/stored { saved_diary }
 
 with test_tabs
 
@@ -29,8 +29,7 @@ test "whatever has gone wrong with saving, no deed is lost once there's room" {
     if mishap == :written_over { tab.store(:local, "diary", before) }
 
     if mishap != :no_room {
-      saved = diary.read(tab.stored(:local, "diary") else "") else panic("a diary has been saved")
-      expect saved.entry(index + 1).deeds.size == done[index]
+      expect saved_diary(tab).entry(index + 1).deeds.size == done[index]
     }
   }
 

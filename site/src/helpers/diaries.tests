@@ -52,3 +52,12 @@ pub fn find_losses(
     find_losses(next, count, edit solver, edit losses)
   }
 }
+
+// The first night was won by 4 4 2 3 1 1, and then its second deed turned into this one. The second
+// night, if it's been begun, has the one move 4.
+pub fn win_with(second_deed: Str, has_night_2: Bool = false) -> Text {
+  `{"latest":1,"entries":[[1,{"deeds":[{"play":4},`
+    + second_deed
+    + `,{"play":2},{"play":3},{"play":1},{"play":1}],"jolts":0,"is_won":true}]`
+    + (if has_night_2 { `,[2,{"deeds":[{"play":4}]}]]}` } else { "]}" })
+}

@@ -5,11 +5,19 @@ import ./diaries { diary_after, first_night }
 
 // Painting is most of what these tests cost, so the page gets few frames, and unless a test is
 // about motion, it's asked to keep still.
-pub fn open_game(is_calm: Bool = true, browser: Str = "tab", diary: Str? = none) -> BrowserTab {
+pub fn open_game(
+  is_calm: Bool = true,
+  browser: Str = "tab",
+  time_zone: Str? = none,
+  diary: Str? = none,
+  other_keys: [(Str, Str)] = [],
+) -> BrowserTab {
   tab = open_blank_tab(browser: browser)
   tab.set_reduced_motion(is_calm)
   tab.set_frame_rate(1)
+  if time_zone is some(zone) { tab.set_time_zone(zone) }
   if diary is some(text) { tab.store(:local, "diary", text) }
+  for (key, text) in other_keys { tab.store(:local, key, text) }
   tab.visit("/")
   tab
 }
@@ -32,8 +40,7 @@ pub fn do_a_deed(tab: BrowserTab, edit rng: random.Rng) {
   } else if tab.is_visible("Just show me") {
     tab.click("Just show me")
   } else {
-    tab.click(css(".chart button:nth-of-type(1)"))
-    tab.click("Resume the dream here")
+    resume_at_the_start(tab)
   }
 
   settle()
@@ -69,13 +76,16 @@ pub fn lose() -> BrowserTab {
   tab
 }
 
-// Night 1 is lost, resumed at its missed step and won, which leaves the dream of its third move.
-pub fn jolted_win() -> BrowserTab {
+// Loses the first night, is shown the missed step, resumes there, and makes these moves.
+pub fn race_again(moves: [Int]) -> BrowserTab {
   tab = lose()
   for control in ["Just show me", "Resume the dream here"] { tab.click(control) }
-  play(tab, [2, 3, 1, 1])
+  play(tab, moves)
   tab
 }
+
+// Night 1 is won at the second attempt, which leaves the dream of its third move.
+pub fn jolted_win() -> BrowserTab { race_again([2, 3, 1, 1]) }
 
 // Wins the dream of night 1's third move, when that's the only one.
 pub fn win_the_dream(tab: BrowserTab) {

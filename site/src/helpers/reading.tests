@@ -31,13 +31,15 @@ pub fn map_moves(tab: BrowserTab) -> Text {
   moves.join(" ")
 }
 
-// What the list of nights says of one of them.
-pub fn listed(tab: BrowserTab, night: Int) -> Text {
+// What the list of nights says of each.
+pub fn listed_nights(tab: BrowserTab) -> List<Text> {
   tab.click(css(".night"))
   standings = tab.texts(css(".nights small"))
   tab.press("escape")
-  standings[night - 1]
+  standings
 }
+
+pub fn listed(tab: BrowserTab, night: Int) -> Text { listed_nights(tab)[night - 1] }
 
 // What the header's button says, once the other nights have been looked through.
 pub fn dreams_button(tab: BrowserTab) -> Text {

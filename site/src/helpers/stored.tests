@@ -1,16 +1,19 @@
 // Reads, fills and erases the browser's storage.
-import test_tabs { BrowserTab, open_blank_tab }
+import test_tabs { BrowserTab }
 import ../rules/diary { Diary }
-import ../rules/ledger
+import ../rules/ledger { Ledger }
+import ./playing { open_game }
 
 pub fn saved_diary(tab: BrowserTab) -> Diary {
   diary.read(tab.stored(:local, "diary") else "") else Diary()
 }
 
-// How many races of the dream of night 1's third move are saved.
-pub fn saved_races(tab: BrowserTab) -> Int {
-  ledger.read(tab.stored(:local, "recurring") else "").record("1:44").races.size
+pub fn saved_ledger(tab: BrowserTab) -> Ledger {
+  ledger.read(tab.stored(:local, "recurring") else "")
 }
+
+// How many races of the dream of night 1's third move are saved.
+pub fn saved_races(tab: BrowserTab) -> Int { saved_ledger(tab).record("1:44").races.size }
 
 // How many characters Chromium keeps for a site, in its keys and their texts.
 const quota = 5 * 1024 * 1024
@@ -20,14 +23,9 @@ const filler = "filler"
 // Unlike `set_storage_full`, that lets a shorter text replace a longer one. The filling has to come
 // first, since a page that has saved also has keys that a test can't see.
 pub fn open_with_room(room: Int, stored: [(Str, Str)]) -> BrowserTab {
-  tab = open_blank_tab(browser: "full")
-  tab.set_reduced_motion(true)
-  tab.set_frame_rate(1)
-  for (key, text) in stored { tab.store(:local, key, text) }
   used = stored.sum(((key, text)) => key.size + text.size) + filler.size
-  tab.store(:local, filler, "x".repeat(quota - used - room))
-  tab.visit("/")
-  tab
+  filling = "x".repeat(quota - used - room)
+  open_game(browser: "full", other_keys: stored + [(filler, filling[..])])
 }
 
 pub fn make_room(tab: BrowserTab) { tab.store(:local, filler, none) }

@@ -1,4 +1,4 @@
-import ./helpers { plays }
+import ./helpers { first_release_diary, plays }
 
 test "a night is written on to, and never over" {
   var diary = Diary {}
@@ -137,8 +137,6 @@ test "of a night's copies, the first of the longest stands, among the whole ones
   // Its counts may have been another night's.
   expect diary.entry(1).jolts == kept.jolts() and diary.entry(1).is_won == kept.is_won()
 }
-
-const first_release_diary: Str = embed "../first-release-diary.json"
 
 test "a diary from the first release is mended too, whatever its spaces and its order of fields" {
   whole = json.decode<Diary>(first_release_diary)

@@ -52,3 +52,6 @@ pub fn plays(moves: Str) -> List<Deed> {
 pub fn march(day: Int) -> Date {
   Date { year: 2027, month: 3, day: 1 }.plus_days(day - 1) else panic("it's near 2027")
 }
+
+// People have saved diaries like this one, so it must never change.
+pub const first_release_diary: Str = embed "../first-release-diary.json"
