@@ -1,5 +1,4 @@
 import test_tabs { BrowserTab, css, wait }
-import ./helpers/boxes { is_on_screen }
 import ./helpers/playing { guess, lose, play, race_again, settle }
 import ./helpers/reading { before_the_slip, eyebrow, headline, stair }
 
@@ -88,42 +87,6 @@ test "the same slip again needs no guess" {
   tab.click("Resume the dream here")
   play(tab, [3, 2, 2])
   expect headline(tab) == "Move 3 is the step that woke you."
-}
-
-test "on a phone that's held sideways, a refutation is played out where it can be seen" {
-  tab = lose()
-  tab.resize(740, 360)
-  guess(tab, 3)
-  tab.click("See the refutation")
-  settle()
-  tab.click("Play it out")
-  wait(300ms)
-  expect is_on_screen(tab, css("#stair"))
-}
-
-test "whatever sets the figures moving brings the stair back into view" {
-  tab = lose()
-  tab.resize(360, 560)
-  guess(tab, 3)
-
-  // A digit is a key, and anything else is a button.
-  try_button = css(".tries button")
-  for control in [
-    "See the refutation",
-    try_button,
-    "2",
-    "See it again",
-    "Play it out",
-    "Resume the dream",
-    "2",
-  ] {
-    tab.hover(css(".legend"))
-    expect not is_on_screen(tab, css("#stair"))
-    if control.to_int() is none { tab.click(control) } else { tab.press(control) }
-    wait(300ms)
-    expect is_on_screen(tab, css("#stair"))
-    settle()
-  }
 }
 
 const old_slip = "Move 3, from step 3 to step 2: the missed step"

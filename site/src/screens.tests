@@ -2,7 +2,7 @@
 import test_tabs { BoundingBox, BrowserTab, TestColor, css, wait }
 import ./helpers/boxes { chosen_mark, is_on_screen, shows_mark }
 import ./helpers/diaries { diary_with_jolts }
-import ./helpers/playing { go_to_night, lose, open_game, play, resume_at_the_start, settle }
+import ./helpers/playing { go_to_night, guess, lose, open_game, play, resume_at_the_start, settle }
 
 with test_tabs
 
@@ -182,4 +182,40 @@ test "the moon is beside the stair for as long as the dream lasts" {
   expect tab.color_at(css("#stair"), 570.0, 105.0) == TestColor { r: 253, g: 243, b: 215, a: 255 }
   play(tab, [4, 4, 3, 2, 2])
   expect tab.color_at(css("#stair"), 570.0, 105.0).a == 0
+}
+
+test "on a phone that's held sideways, a refutation is played out where it can be seen" {
+  tab = lose()
+  tab.resize(740, 360)
+  guess(tab, 3)
+  tab.click("See the refutation")
+  settle()
+  tab.click("Play it out")
+  wait(300ms)
+  expect is_on_screen(tab, css("#stair"))
+}
+
+test "whatever sets the figures moving brings the stair back into view" {
+  tab = lose()
+  tab.resize(360, 560)
+  guess(tab, 3)
+
+  // A digit is a key, and anything else is a button.
+  try_button = css(".tries button")
+  for control in [
+    "See the refutation",
+    try_button,
+    "2",
+    "See it again",
+    "Play it out",
+    "Resume the dream",
+    "2",
+  ] {
+    tab.hover(css(".legend"))
+    expect not is_on_screen(tab, css("#stair"))
+    if control.to_int() is none { tab.click(control) } else { tab.press(control) }
+    wait(300ms)
+    expect is_on_screen(tab, css("#stair"))
+    settle()
+  }
 }

@@ -1,9 +1,11 @@
-// Saved diaries for a test to begin with.
+// Saved diaries and results for a test to put in the storage.
 import json
 import ../rules/diary { Diary, Entry }
-import ../rules/helpers { attempted }
+import ../rules/helpers { attempted, march }
+import ../rules/ledger { Ledger }
 import ../rules/nights { Night }
 import ../rules/progress { Deed, Progress }
+import ../rules/schedule { Race }
 import ../rules/solver { Solver }
 
 // Attempts that leave two recurring dreams, and three. In each, the last one wins.
@@ -60,4 +62,12 @@ pub fn win_with(second_deed: Str, has_night_2: Bool = false) -> Text {
     + second_deed
     + `,{"play":2},{"play":3},{"play":1},{"play":1}],"jolts":0,"is_won":true}]`
     + (if has_night_2 { `,[2,{"deeds":[{"play":4}]}]]}` } else { "]}" })
+}
+
+// A saved ledger in which these dreams were won today.
+pub fn won_today(ids: [Str]) -> Text {
+  var won = Ledger()
+  for id in ids { expect won.count(id, Race { day: march(1), is_won: true }) }
+
+  ledger.write(won)
 }

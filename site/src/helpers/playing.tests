@@ -2,6 +2,7 @@
 import random
 import test_tabs { BrowserTab, css, open_blank_tab, wait }
 import ./diaries { diary_after, first_night }
+import ./reading { dream_standings }
 
 // Painting is most of what these tests cost, so the page gets few frames, and unless a test is
 // about motion, it's asked to keep still.
@@ -87,15 +88,26 @@ pub fn race_again(moves: [Int]) -> BrowserTab {
 // Night 1 is won at the second attempt, which leaves the dream of its third move.
 pub fn jolted_win() -> BrowserTab { race_again([2, 3, 1, 1]) }
 
-// Wins the dream of night 1's third move, when that's the only one.
-pub fn win_the_dream(tab: BrowserTab) {
-  open_dream(tab, 1)
-  play(tab, [2, 3, 1, 1])
-}
-
 // Night 1 has its two dreams, and that of its third move is being played, in front of night 2.
 pub fn dream_move_3() -> BrowserTab {
   tab = open_game(diary: diary_after([(1, first_night), (2, ["3"])]))
   open_dream(tab, 2)
   tab
+}
+
+// Ways to play the dream of night 1, move 3.
+pub const dream_win: List<Int> = [2, 3, 1, 1]
+pub const dream_loss: List<Int> = [3, 2, 2]
+
+// Plays the dream of move 3, and gives what the list then says of it.
+pub fn standing_after(tab: BrowserTab, moves: [Int]) -> Text {
+  open_dream(tab, 2)
+  play(tab, moves)
+  dream_standings(tab)[1]
+}
+
+// Wins the dream of night 1's third move, when that's the only one.
+pub fn win_the_dream(tab: BrowserTab) {
+  open_dream(tab, 1)
+  play(tab, dream_win)
 }

@@ -55,6 +55,11 @@ pub fn listed_dreams(tab: BrowserTab) -> List<Text> {
   rows
 }
 
+// What the list says of night 1's two dreams, which are those of moves 1 and 3.
+pub fn dream_standings(tab: BrowserTab) -> List<Text> {
+  listed_dreams(tab).map(row => row.words().list()[4..].join(" "))
+}
+
 pub fn says_not_saved(tab: BrowserTab) -> Bool { tab.is_visible("Not saved") }
 
 pub fn has_failure_notice(tab: BrowserTab) -> Bool {

@@ -1,17 +1,25 @@
 // What becomes of an open tab's nights and results when the site's data is cleared.
 import test_tabs { BrowserTab, css }
-import ./helpers/diaries { diary_after, first_night }
-import ./helpers/playing {
+import ../helpers/diaries { diary_after, first_night }
+import ../helpers/playing {
   go_to_night, jolted_win, open_dream, open_game, play, settle, win_the_dream,
 }
-import ./helpers/reading {
+import ../helpers/reading {
   eyebrow, has_failure_notice, listed, listed_dreams, listed_nights, map_moves, says_not_saved,
 }
-import ./helpers/stored { erase, saved_diary, saved_races }
-import ./rules/helpers { plays }
-import ./rules/ledger { Ledger }
+import ../helpers/stored { erase, saved_diary, saved_races }
+import ../rules/helpers { plays }
+import ../rules/ledger { Ledger }
 
 with test_tabs
+
+test "an open tab doesn't put back a diary that's been erased" {
+  tab = open_game()
+  play(tab, [4])
+  tab.store(:local, "diary", none)
+  settle()
+  expect tab.stored(:local, "diary") is none
+}
 
 test "an old tab follows a new one's race, and doesn't put its erased night back" {
   set_time_limit(120s)

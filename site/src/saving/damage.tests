@@ -1,13 +1,15 @@
-// What the page makes of a diary that's been damaged.
+// What the page makes of a diary or results that have been damaged.
 import json
 import test_tabs { BrowserTab, css }
-import ./helpers/diaries { diary_after, win_with }
-import ./helpers/playing { go_to_night, open_game, play, settle }
-import ./helpers/reading { eyebrow, headline, listed, map_moves, stair }
-import ./rules/diary { Diary }
-import ./rules/helpers { first_release_diary }
-import ./rules/nights { Night }
-import ./rules/progress { Deed }
+import ../helpers/diaries { diary_after, win_with, won_today }
+import ../helpers/playing {
+  dream_move_3, dream_win, go_to_night, open_dream, open_game, play, settle,
+}
+import ../helpers/reading { dream_standings, eyebrow, headline, listed, map_moves, stair }
+import ../rules/diary { Diary }
+import ../rules/helpers { first_release_diary }
+import ../rules/nights { Night }
+import ../rules/progress { Deed }
 
 with test_tabs
 
@@ -203,4 +205,53 @@ test "a night whose number turns into another's costs that night nothing" {
   expect tab.stored(:local, "diary.replaced") == damaged
   tab.reload()
   expect listed(tab, 1) == standings[0] and listed(tab, 2) == standings[1]
+}
+
+test "damage to one night costs no other, and the damaged text is set aside" {
+  damaged = `{"latest":1,"entries":[[1,{"deeds":[{"play":4}]}],[2,{"deeds":[{"hop":4}]}]]}`
+  tab = open_game(diary: damaged)
+  expect map_moves(tab) == "4?"
+  play(tab, [4, 3])
+  tab.reload()
+  expect map_moves(tab) == "4? 4? 3?" and tab.stored(:local, "diary.replaced") == damaged
+}
+
+test "a diary that's cut short keeps its whole nights, and the last one's deeds up to the cut" {
+  cut_short = `{"latest":2,"entries":[[1,{"deeds":[{"play":3}]}],[2,{"deeds":[{"play":4},{"pl`
+  tab = open_game(diary: cut_short)
+  expect map_moves(tab) == "4?"
+  go_to_night(tab, 1)
+  expect map_moves(tab) == "3?" and tab.stored(:local, "diary.replaced") == cut_short
+}
+
+test "a night's number that's out of range costs no map" {
+  tab = open_game()
+  for latest in ["0", "9223372036854775807"] {
+    tab.store(:local, "diary", `{"latest":` + latest + `,"entries":[[1,{"deeds":[{"play":4}]}]]}`)
+    tab.reload()
+    go_to_night(tab, 1)
+    expect map_moves(tab) == "4?"
+  }
+}
+
+test "damage to one record gets the notice until the next save, and costs nothing else" {
+  set_time_limit(120s)
+  tab = dream_move_3()
+  play(tab, dream_win)
+  open_dream(tab, 1)
+  play(tab, [4, 4] + dream_win)
+  expect tab.stored(:local, "recurring") == won_today(["1:44", "1:"])
+  damaged = won_today(["1:44", "1:"]).replace("true}]}}]", "trxe}]}}]")
+  tab.store(:local, "recurring", damaged)
+  for _ in 0..2 {
+    expect tab.count(css(".toast"), showing: "couldn't be read") == 1
+    expect dream_standings(tab) == ["0 of 3 · Due", "1 of 3 · Due tomorrow"]
+    tab.reload()
+  }
+
+  go_to_night(tab, 1)
+  expect tab.stored(:local, "recurring.replaced") == damaged
+  tab.reload()
+  expect tab.count(css(".toast")) == 0 and dream_standings(tab)[1] == "1 of 3 · Due tomorrow"
+  expect map_moves(tab) == "4+ 4+ 3! 2- 2- 2+ 3+ 1+ 1+ 3! 4- 4- 2-"
 }

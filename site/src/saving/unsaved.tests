@@ -1,14 +1,17 @@
-// The words that stay on the page for as long as something isn't saved.
+// What becomes of a save that fails, and the words that stay on the page until it's made.
 import random
 import test_tabs { css }
-import ./helpers/boxes { is_on_screen }
-import ./helpers/diaries { diary_after, diary_with_jolts, first_night }
-import ./helpers/playing {
-  do_a_deed, go_to_night, jolted_win, open_dream, open_game, play, resume_at_the_start,
-  win_the_dream,
+import ../helpers/boxes { is_on_screen }
+import ../helpers/diaries { diary_after, diary_with_jolts, first_night, won_today }
+import ../helpers/playing {
+  do_a_deed, dream_move_3, dream_win, go_to_night, jolted_win, open_dream, open_game, play,
+  resume_at_the_start, standing_after, win_the_dream,
 }
-import ./helpers/reading { has_failure_notice, listed, listed_dreams, map_moves, says_not_saved }
-import ./helpers/stored { saved_diary, saved_races }
+import ../helpers/reading {
+  before_the_slip, dream_standings, has_failure_notice, listed, listed_dreams, map_moves,
+  says_not_saved, stair,
+}
+import ../helpers/stored { saved_diary, saved_ledger, saved_races }
 
 with test_tabs
 
@@ -127,4 +130,44 @@ test "whatever is saved, the words show just while the storage lacks some of it"
     is_all_saved = saved_deeds == deeds and saved_races(tab) == races and saved.latest == night
     expect says_not_saved(tab) == not is_all_saved and (is_all_saved or is_full)
   }
+}
+
+test "the game goes on when nothing can be saved, or what's saved is damaged" {
+  tab = open_game()
+  tab.store(:local, "diary", "not a diary")
+  tab.reload()
+  tab.set_storage_full(true)
+  play(tab, [4, 4])
+  expect stair(tab) == before_the_slip
+
+  // What couldn't be saved still lasts for the visit.
+  for number in [2, 1] { go_to_night(tab, number) }
+  expect stair(tab) == before_the_slip
+}
+
+test "a result that can't be saved gets the notice, and goes in with the next save of any kind" {
+  set_time_limit(120s)
+  is_next_a_move = each(true, false)
+  tab = dream_move_3()
+  tab.set_storage_full(true)
+  play(tab, dream_win)
+  expect has_failure_notice(tab) and dream_standings(tab)[1] == "1 of 3 · Due tomorrow"
+  tab.set_storage_full(false)
+  tab.store(:local, "recurring", won_today(["9:"]), is_heard: false)
+  if is_next_a_move { tab.click("Back to night 2") } else { open_dream(tab, 1) }
+  play(tab, if is_next_a_move { [4][..] } else { [3, 4, 4, 2][..] })
+  expect not has_failure_notice(tab)
+  stored = saved_ledger(tab)
+  expect stored.record("1:44").wins() == 1 and stored.record("9:").wins() == 1
+}
+
+test "a move that couldn't be saved goes in with the next result" {
+  set_time_limit(120s)
+  tab = open_game(diary: diary_after([(1, first_night), (2, [])]))
+  tab.set_storage_full(true)
+  play(tab, [3])
+  tab.set_storage_full(false)
+  expect standing_after(tab, dream_win) == "1 of 3 · Due tomorrow" and not has_failure_notice(tab)
+  tab.reload()
+  expect map_moves(tab) == "3?"
 }

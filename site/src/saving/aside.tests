@@ -1,10 +1,10 @@
 // Damaged text is never written over until it has been set aside.
 import test_tabs
-import ./helpers/diaries { diary_after, win_with }
-import ./helpers/playing { go_to_night, jolted_win, open_game, play, win_the_dream }
-import ./helpers/reading { has_failure_notice, listed_dreams, map_moves, says_not_saved }
-import ./helpers/stored { erase, make_room, open_with_room, saved_diary }
-import ./rules/helpers { plays }
+import ../helpers/diaries { diary_after, win_with }
+import ../helpers/playing { go_to_night, jolted_win, open_game, play, win_the_dream }
+import ../helpers/reading { has_failure_notice, listed_dreams, map_moves, says_not_saved }
+import ../helpers/stored { erase, make_room, open_with_room, saved_diary }
+import ../rules/helpers { plays }
 
 with test_tabs
 
@@ -100,4 +100,13 @@ test "damaged text that's erased while it waits isn't set aside afterward" {
   expect saved_diary(tab).entry(1).deeds.is_empty()
   expect saved_diary(tab).entry(2).deeds == plays("4 3")
   expect not says_not_saved(tab) and not has_failure_notice(tab)
+}
+
+test "text that's no diary at all is set aside too, and the open night is saved afresh" {
+  tab = open_game()
+  play(tab, [4])
+  tab.store(:local, "diary", "not a diary")
+  play(tab, [4])
+  tab.reload()
+  expect map_moves(tab) == "4? 4?" and tab.stored(:local, "diary.unread") == "not a diary"
 }
