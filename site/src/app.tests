@@ -1,6 +1,6 @@
 import test_tabs { becomes_true, css, wait }
 import ./helpers/playing { lose, open_game, play, settle }
-import ./helpers/reading { headline, listed_nights, stair }
+import ./helpers/reading { headline, listed_nights, map_moves, stair }
 import ./rules/nights { Night }
 
 with test_tabs
@@ -34,6 +34,25 @@ test "keys do nothing during a move, or for a step with no sleepwalker" {
   tab.press("4")
   settle()
   expect stair(tab) == after_one_move
+}
+
+test "a key does nothing with Ctrl, Alt or Meta, and moves just once when it's held down" {
+  tab = open_game()
+  for modifier in ["ctrl", "alt", "meta"] {
+    tab.press("{modifier}+4")
+    settle()
+    expect map_moves(tab) == ""
+  }
+
+  tab.key_down("4")
+  for _ in 0..20 {
+    wait(250ms)
+    tab.key_repeat("4")
+  }
+
+  tab.key_up("4")
+  settle()
+  expect map_moves(tab) == "4?"
 }
 
 test "the top step of the tallest stair has a key too" {

@@ -1,7 +1,7 @@
 import json
 import test_tabs { becomes_true, css }
 import ./helpers/diaries { diary_after, find_losses, first_night, second_night }
-import ./helpers/playing { go_to_night, guess, open_game, play, resume_at_the_start }
+import ./helpers/playing { go_to_night, guess, lose_twice, open_game, play, resume_at_the_start }
 import ./helpers/reading { dreams_button, listed_dreams }
 import ./rules/diary { Diary, Entry }
 import ./rules/helpers { first_release_diary }
@@ -13,14 +13,7 @@ with test_tabs
 
 test "missed steps are listed once their night is won, and until then the list says how" {
   set_time_limit(120s)
-  tab = open_game()
-  losses: List<List<Int>> = [[4, 4, 3, 2, 2], [3, 4, 4, 2]]
-  for loss in losses {
-    play(tab, loss)
-    tab.click("Just show me")
-    resume_at_the_start(tab)
-  }
-
+  tab = lose_twice()
   tab.click("Recurring dreams")
   expect tab.count(css(".dreams button")) == 0 and tab.has_text(css("dialog"), "win that night")
   tab.click("Close")

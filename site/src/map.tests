@@ -1,5 +1,5 @@
 import test_tabs { BrowserTab, css, role }
-import ./helpers/playing { guess, lose, open_game, play, settle }
+import ./helpers/playing { guess, lose, lose_twice, open_game, play, settle }
 import ./helpers/reading { before_the_slip, eyebrow, headline, map_moves, stair }
 
 with test_tabs
@@ -90,4 +90,15 @@ test "a click on the map doesn't cut a move short" {
   tab.click("Move 1, from step 4 to the bed")
   settle()
   expect map_moves(tab) == "4? 4?" and tab.count(css(".landing")) == 2
+}
+
+test "the arrow keys don't follow an older attempt" {
+  set_time_limit(120s)
+  tab = lose_twice()
+  play(tab, [4, 4, 2, 3, 1, 1])
+  tab.click("Move 3, from step 3 to step 2: the missed step")
+  for key in ["left", "right"] {
+    tab.press(key)
+    expect headline(tab) == "Move 3 is the step that woke you."
+  }
 }

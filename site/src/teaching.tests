@@ -2,7 +2,9 @@ import test_tabs { css, wait }
 import ./helpers/arrows { arrow, covered_numbers }
 import ./helpers/boxes { is_on_screen }
 import ./helpers/diaries { diary_after, first_night, second_night }
-import ./helpers/playing { dream_move_3, open_dream, open_game, play, settle }
+import ./helpers/playing {
+  dream_loss, dream_move_3, jolted_win_and_dream, open_dream, open_game, play, settle,
+}
 import ./helpers/reading { before_the_slip, eyebrow, headline, lines, stair }
 
 with test_tabs
@@ -47,6 +49,21 @@ test "a loss shows its lesson once the missed step is found, and after any look 
   expect lines(tab).is_empty()
   tab.click("Back to the missed step")
   expect lines(tab) == taught and stair(tab) == before
+}
+
+test "a lesson says whether its own race counted, after a look back or a guess" {
+  set_time_limit(120s)
+  tab = jolted_win_and_dream()
+  tab.press("right")
+  expect headline(tab) == "Move 4 held."
+  expect tab.texts(css(".story button")) == ["Back to the lesson", "Back to night 2"]
+  tab.click("Back to the lesson")
+  expect tab.texts(css(".standing")) == ["That race counted. 1 of 3 · Due tomorrow"]
+  tab.click("Dream it again")
+  play(tab, dream_loss)
+  tab.click("It was move 3")
+  expect eyebrow(tab) == "Found at the first guess"
+  expect tab.texts(css(".standing")) == ["That was practice. 1 of 3 · Due tomorrow"]
 }
 
 test "a dream can't be dreamed again while another tab has its night under way" {

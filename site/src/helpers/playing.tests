@@ -77,6 +77,19 @@ pub fn lose() -> BrowserTab {
   tab
 }
 
+// Loses the first night in two ways, and after each is shown the missed step and starts again.
+pub fn lose_twice() -> BrowserTab {
+  tab = open_game()
+  losses: List<List<Int>> = [[4, 4, 3, 2, 2], [3, 4, 4, 2]]
+  for loss in losses {
+    play(tab, loss)
+    tab.click("Just show me")
+    resume_at_the_start(tab)
+  }
+
+  tab
+}
+
 // Loses the first night, is shown the missed step, resumes there, and makes these moves.
 pub fn race_again(moves: [Int]) -> BrowserTab {
   tab = lose()
@@ -110,4 +123,12 @@ pub fn standing_after(tab: BrowserTab, moves: [Int]) -> Text {
 pub fn win_the_dream(tab: BrowserTab) {
   open_dream(tab, 1)
   play(tab, dream_win)
+}
+
+// After the jolted win, its dream is won in front of night 2, and the lesson is on show.
+pub fn jolted_win_and_dream() -> BrowserTab {
+  tab = jolted_win()
+  go_to_night(tab, 2)
+  win_the_dream(tab)
+  tab
 }

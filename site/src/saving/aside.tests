@@ -1,7 +1,7 @@
 // Damaged text is never written over until it has been set aside.
 import test_tabs
 import ../helpers/diaries { diary_after, win_with }
-import ../helpers/playing { go_to_night, jolted_win, open_game, play, win_the_dream }
+import ../helpers/playing { go_to_night, jolted_win_and_dream, open_game, play }
 import ../helpers/reading { has_failure_notice, listed_dreams, map_moves, says_not_saved }
 import ../helpers/stored { erase, make_room, open_with_room, saved_diary }
 import ../rules/helpers { plays }
@@ -25,9 +25,7 @@ test "a damaged diary stays until there's room to set it aside, and the moves wa
 
 test "damaged results stay until there's room to set them aside" {
   set_time_limit(120s)
-  first = jolted_win()
-  go_to_night(first, 2)
-  win_the_dream(first)
+  first = jolted_win_and_dream()
   diary = first.stored(:local, "diary") else panic("it's saved")
   damaged = (first.stored(:local, "recurring") else panic("it's saved")).replace("true", "trxe")
 

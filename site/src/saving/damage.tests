@@ -3,9 +3,11 @@ import json
 import test_tabs { BrowserTab, css }
 import ../helpers/diaries { diary_after, win_with, won_today }
 import ../helpers/playing {
-  dream_move_3, dream_win, go_to_night, open_dream, open_game, play, settle,
+  dream_move_3, dream_win, go_to_night, jolted_win_and_dream, open_dream, open_game, play, settle,
 }
-import ../helpers/reading { dream_standings, eyebrow, headline, listed, map_moves, stair }
+import ../helpers/reading {
+  dream_standings, eyebrow, headline, listed, listed_dreams, map_moves, stair,
+}
 import ../rules/diary { Diary }
 import ../rules/helpers { first_release_diary }
 import ../rules/nights { Night }
@@ -254,4 +256,68 @@ test "damage to one record gets the notice until the next save, and costs nothin
   tab.reload()
   expect tab.count(css(".toast")) == 0 and dream_standings(tab)[1] == "1 of 3 · Due tomorrow"
   expect map_moves(tab) == "4+ 4+ 3! 2- 2- 2+ 3+ 1+ 1+ 3! 4- 4- 2-"
+}
+
+// Changes some of what's saved under a key, and gives the damaged text.
+fn spoil(tab: BrowserTab, key: Str, sound: Str, spoiled: Str) -> Text {
+  text = tab.stored(:local, key) else panic("it's saved")
+  expect text.contains(sound)
+  damaged = text.replace(sound, spoiled)
+  tab.store(:local, key, damaged, is_heard: false)
+  damaged
+}
+
+test "damage to both the diary and the results has one notice, and one move sets both aside" {
+  set_time_limit(120s)
+  tab = jolted_win_and_dream()
+  damaged_diary = spoil(tab, "diary", "give_up", "give_ux")
+  damaged_results = spoil(tab, "recurring", "true", "trxe")
+  tab.reload()
+  expect notices(tab) == 1 and listed(tab, 1) == "1 jolt so far"
+  play(tab, [4])
+  expect tab.stored(:local, "diary.replaced") == damaged_diary
+  expect tab.stored(:local, "recurring.replaced") == damaged_results
+  tab.reload()
+  expect notices(tab) == 0 and map_moves(tab) == "4?"
+}
+
+test "a dream's record outlasts damage to its night, and applies when the step is found again" {
+  set_time_limit(120s)
+  tab = jolted_win_and_dream()
+  _ = spoil(tab, "diary", "give_up", "give_ux")
+  tab.reload()
+  expect listed_dreams(tab).is_empty()
+  go_to_night(tab, 1)
+  expect headline(tab) == "Which step woke you?"
+  for control in ["Just show me", "Resume the dream here"] { tab.click(control) }
+  play(tab, [2, 3, 1, 1])
+  expect listed_dreams(tab) == ["Night 1, move 3 1 of 3 · Due tomorrow"]
+}
+
+test "each night's forbidden deed is found as it's opened, and only the latest text is kept" {
+  set_time_limit(120s)
+  damaged = diary_after([(1, ["4 4 2 3 1 1"]), (2, ["4 3 3 3 1 1"])])
+    .replace(`"latest":2`, `"latest":1`)
+    .replace(`[{"play":4},{"play":4}`, `[{"play":4},{"play":7}`)
+    .replace(`[{"play":4},{"play":3}`, `[{"play":4},{"play":7}`)
+  tab = open_game(diary: damaged)
+  play(tab, [4])
+  expect tab.stored(:local, "diary.replaced") == damaged and listed(tab, 2) == "Won without a jolt"
+  half_mended = tab.stored(:local, "diary")
+  go_to_night(tab, 2)
+  expect map_moves(tab) == "4?" and listed(tab, 2) == "Still dreaming"
+  expect tab.stored(:local, "diary.replaced") == half_mended and half_mended != damaged
+}
+
+test "a night whose number turns into an unused one isn't noticed until that night is opened" {
+  set_time_limit(120s)
+  tab = open_game()
+  play(tab, [4, 4, 2, 3, 1, 1])
+  go_to_night(tab, 2)
+  _ = spoil(tab, "diary", "[[1,", "[[7,")
+  tab.reload()
+  expect notices(tab) == 0
+  expect listed(tab, 1) == "Not yet dreamed" and listed(tab, 7) == "Won without a jolt"
+  go_to_night(tab, 7)
+  expect notices(tab) == 1 and map_moves(tab) == "4?" and listed(tab, 7) == "Still dreaming"
 }

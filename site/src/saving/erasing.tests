@@ -2,7 +2,7 @@
 import test_tabs { BrowserTab, css }
 import ../helpers/diaries { diary_after, first_night }
 import ../helpers/playing {
-  go_to_night, jolted_win, open_dream, open_game, play, settle, win_the_dream,
+  go_to_night, jolted_win, jolted_win_and_dream, open_dream, open_game, play, settle, win_the_dream,
 }
 import ../helpers/reading {
   eyebrow, has_failure_notice, listed, listed_dreams, listed_nights, map_moves, says_not_saved,
@@ -48,9 +48,7 @@ test "choosing a night in a new tab brings back no erased night or recurring dre
 
 test "after a failed save and an erasing, a move saves just its own night" {
   set_time_limit(120s)
-  tab = jolted_win()
-  go_to_night(tab, 2)
-  win_the_dream(tab)
+  tab = jolted_win_and_dream()
   tab.click("Back to night 2")
   tab.set_storage_full(true)
   play(tab, [4])
@@ -150,4 +148,23 @@ test "a tab that has never saved can tell erasing from making room" {
   play(tab, [3])
   expect saved_diary(tab).entry(1).deeds == plays(if is_erased { "" } else { "4" })
   expect saved_diary(tab).entry(2).deeds == plays("4 3") and not says_not_saved(tab)
+}
+
+test "erasing just the results costs no night, and no move that's waiting to be saved" {
+  set_time_limit(120s)
+  tab = jolted_win()
+  go_to_night(tab, 2)
+  play(tab, [4])
+  win_the_dream(tab)
+  tab.click("Back to night 2")
+  tab.set_storage_full(true)
+  play(tab, [3])
+  tab.store(:local, "recurring", none)
+  tab.set_storage_full(false)
+  expect says_not_saved(tab) and listed_dreams(tab) == ["Night 1, move 3 0 of 3 · Due"]
+  play(tab, [3])
+  expect not says_not_saved(tab)
+  tab.reload()
+  expect map_moves(tab) == "4? 3? 3?" and listed(tab, 1) == "Won, with 1 jolt"
+  expect listed_dreams(tab) == ["Night 1, move 3 0 of 3 · Due"]
 }
