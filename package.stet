@@ -8,6 +8,7 @@ limits site
   only site/src/rules/ may use site/src/rules/dream.stet except site/src/rules/dream.Dream.position, site/src/rules/dream.Dream.turn, site/src/rules/dream.Dream.before, site/src/rules/dream.Dream.path
 
   // Replaying made-up deeds would tell what a move is worth too.
-  only site/src/game may use site/src/rules/diary.replay, site/src/rules/diary.mended
+  only site/src/game, site/src/rules/diary_text may use site/src/rules/diary.replay
+  only site/src/game may use site/src/rules/diary.cut_at_forbidden_deeds
 
 ui site/

@@ -6,6 +6,7 @@ import ./damage
 import ./erasing
 import ./results
 import ./rules/diary { Diary, Entry }
+import ./rules/diary_text
 import ./rules/lesson { Lesson }
 import ./rules/nights { Night }
 import ./rules/progress { Deed, Progress }
@@ -31,7 +32,7 @@ pub fn Subject.move(self) -> Int? {
 
 const diary_key = "diary"
 
-live saved = storage.slot(diary_key, Diary(), from_text: diary.read)
+live saved = storage.slot(diary_key, Diary(), from_text: diary_text.read)
 live other_tabs = storage.watch(diary_key, on.outside_change: catch_up())
 live replaced = damage.shelf("{diary_key}.replaced")
 live unread = damage.shelf("{diary_key}.unread")
@@ -79,7 +80,7 @@ task check_at_start {
   check_night()
 }
 
-pub live history = diary.mended(@held, @damaged_nights)
+pub live history = diary.cut_at_forbidden_deeds(@held, @damaged_nights)
 pub live is_unsaved = @has_failed or results.has_failed
 pub live is_busy = perform.running
 pub live phase = @progress.phase()
@@ -235,7 +236,7 @@ fn save<R: Owned>(change: pure fn(edit Diary) -> R) -> R {
   stored = found else @held
 
   // A damaged night can't be written on to until it's mended.
-  var next = diary.mended(stored, @damaged_nights)
+  var next = diary.cut_at_forbidden_deeds(stored, @damaged_nights)
   damaged = if next != stored or @seen_text == @damaged_text { @seen_text } else { none }
   may_write = set_aside(damaged, found is none)
   if @has_failed { next.take_in(@history) }
@@ -264,7 +265,7 @@ fn read_saved() -> Diary? {
 
   // The slot keeps its old value if it couldn't save, or can't read any of the text.
   if @saved.has_failed or @saved.is_unreadable {
-    diary.read(try saved_text())
+    diary_text.read(try saved_text())
   } else {
     @saved.found
   }
@@ -287,7 +288,7 @@ fn check_text() {
   unseen = text else return
 
   // Text that's just as the page would write it is sound, and a long diary is slow to read again.
-  if unseen != json.encode(@saved.value) and diary.is_damaged(unseen) {
+  if unseen != json.encode(@saved.value) and diary_text.is_damaged(unseen) {
     @damaged_text = unseen
     damage.tell()
   }

@@ -64,7 +64,7 @@ pub fn save_pending() {
 fn save(next: Ledger) {
   may_write = @replaced.put(@damaged_text)
   if may_write {
-    if @damaged_text is some(text) { mend(text) }
+    if @damaged_text is some(text) { write_over(text) }
     @saved.set(next)
   }
 
@@ -76,7 +76,7 @@ fn save(next: Ledger) {
 }
 
 // The slot writes nothing while its value stays the same, so it would leave the damage there.
-fn mend(text: Str) {
+fn write_over(text: Str) {
   _ = Storage.set(:local, ledger_key, ledger.write(ledger.read(text)))
 }
 

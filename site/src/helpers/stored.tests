@@ -1,11 +1,12 @@
 // Reads, fills and erases the browser's storage.
 import test_tabs { BrowserTab }
 import ../rules/diary { Diary }
+import ../rules/diary_text
 import ../rules/ledger { Ledger }
 import ./playing { open_game }
 
 pub fn saved_diary(tab: BrowserTab) -> Diary {
-  diary.read(tab.stored(:local, "diary") else "") else Diary()
+  diary_text.read(tab.stored(:local, "diary") else "") else Diary()
 }
 
 pub fn saved_ledger(tab: BrowserTab) -> Ledger {
