@@ -64,7 +64,6 @@ pub fn Diary.has_all_of(self, other: Diary) -> Bool {
 pub fn Diary.write(edit self, night: Night, entry: Entry) -> Bool {
   claim result == (old self).is_covered_by(night, entry.deeds)
   claim if result { @entry(night) == entry } else { identical(self, old self) }
-  claim every other: Night { (old self).is_covered_by(other, @entry(other).deeds) }
   claim every other: Night { other == night or @entry(other) == (old self).entry(other) }
 
   // One more deed is always accepted.

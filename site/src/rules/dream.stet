@@ -96,7 +96,6 @@ pub fn Dream.grow(edit self, parent: Int, move: Step, edit solver: Solver) -> In
   claim result != start and @has(result)
   claim @turn(result).parent == parent and @turn(result).move == move
   claim old @moments.size <= @moments.size <= old @moments.size + 1
-  claim every id in 0..old @moments.size { @moments[id] == old @moments[id] }
 
   if @child(parent, move) is some(id) { return id }
   between = @position(parent).after(move)

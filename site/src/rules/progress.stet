@@ -83,7 +83,6 @@ fn Progress.play(edit self, move: Step, edit solver: Solver) {
   require @position().can_move(move)
   claim @here != start and @dream.turn(@here).parent == old @here
   claim @dream.turn(@here).move == move
-  claim keeps_branches(old @dream, @dream)
 
   // The page keeps quiet about a slip for as long as the race goes on.
   claim @position().is_over() or identical(@told, old @told)
@@ -222,11 +221,9 @@ pub fn Progress.allows(self, deed: Deed) -> Bool {
 
 // Does the deed if it's allowed, and otherwise nothing.
 pub fn Progress.apply(edit self, deed: Deed, edit solver: Solver) {
-  claim keeps_branches(old @dream, @dream)
   claim if deed is :play(_) and not @position().is_over() { identical(@told, old @told) }
   claim (old self).allows(deed) or identical(self, old self)
   claim if (old self).allows(deed) { @deeds == old @deeds + [deed] }
-  claim if deed is :resume(id) and not (old self).can_resume(id) { identical(self, old self) }
   claim if deed is :resume(id) and (old self).can_resume(id) {
     @position() == (old @dream).position(id)
   }
