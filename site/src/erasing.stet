@@ -3,11 +3,10 @@ import page
 import storage
 import ./game
 import ./results
+import ./saving/keys
 
 // A tab may hear nothing until another has saved afresh, and that looks like a save that wrote over
-// its own. But an erasing also takes the random text under this key, which no save changes.
-const stamp_key = "diary.stamp"
-
+// its own. But an erasing also takes the stamp, which is a random text that no save changes.
 data Sighting { stamp: Text? = none, has_diary: Bool = false, has_results: Bool = false }
 
 var last_seen = Sighting {}
@@ -19,7 +18,7 @@ task stamp_at_start { stamp() }
 // Has the tab forget whatever has been erased since it last looked. This comes before every save.
 pub fn check() {
   now = Sighting {
-    stamp: Storage.get(:local, stamp_key),
+    stamp: Storage.get(:local, keys.stamp),
     has_diary: game.saved_text() is not none,
     has_results: results.saved_text() is not none,
   }
@@ -34,6 +33,6 @@ pub fn check() {
 
 // Leaves a stamp if there's none, and notes what's there now. This comes after every save.
 pub fn stamp() {
-  if Storage.get(:local, stamp_key) is none { _ = Storage.set(:local, stamp_key, page.uuid()) }
+  if Storage.get(:local, keys.stamp) is none { _ = Storage.set(:local, keys.stamp, page.uuid()) }
   check()
 }

@@ -2,7 +2,6 @@
 import json
 import storage
 import worker
-import ./damage
 import ./erasing
 import ./results
 import ./rules/diary { Diary, Entry }
@@ -15,6 +14,9 @@ import ./rules/refutation { Refutation }
 import ./rules/rerun { Rerun }
 import ./rules/solver { Solver }
 import ./rules/stair { Step }
+import ./saving/damage { Shelf }
+import ./saving/keys
+import ./saving/store
 import ./sound
 import ./theater
 
@@ -30,23 +32,13 @@ pub fn Subject.move(self) -> Int? {
   }
 }
 
-const diary_key = "diary"
-
-live saved = storage.slot(diary_key, Diary(), from_text: diary_text.read)
-live other_tabs = storage.watch(diary_key, on.outside_change: catch_up())
-live replaced = damage.shelf("{diary_key}.replaced")
-live unread = damage.shelf("{diary_key}.unread")
-
-// What's saved, with what this tab couldn't save. The slot's value won't do, since a slot that has
-// failed holds on to it even after an erasing.
-var held = @saved.value
-
-// Whether a save has failed, and some of it is still waiting.
-var has_failed = false
+live saved = storage.slot(keys.diary, Diary(), from_text: diary_text.read)
+live other_tabs = storage.watch(keys.diary, on.outside_change: catch_up())
+live kept = store.kept_in(keys.diary, @saved, text => is_sound(text))
 
 var solver = Solver()
-pub var night: Night = @held.latest
-var night_progress = diary.replay(@night, @held.entry(@night).deeds)
+pub var night: Night = @kept.held.latest
+var night_progress = diary.replay(@night, @kept.held.entry(@night).deeds)
 live entry = Entry.of(@night_progress)
 
 // Whether the open night's deeds have been erased. They're still shown, but only a deed saves them.
@@ -69,19 +61,10 @@ pub var subject = first_subject(@progress)
 // The nights that have turned out to hold a deed that isn't allowed, until a save mends them.
 var damaged_nights = Set<Night>()
 
-// The saved text as it was last seen, so that its damage is told of just once.
-var seen_text: Text? = none
+task check_at_start { check_night() }
 
-// The latest text that couldn't all be read.
-var damaged_text: Text? = none
-
-task check_at_start {
-  check_text()
-  check_night()
-}
-
-pub live history = diary.cut_at_forbidden_deeds(@held, @damaged_nights)
-pub live is_unsaved = @has_failed or results.has_failed
+pub live history = diary.cut_at_forbidden_deeds(@kept.held, @damaged_nights)
+pub live is_unsaved = @kept.has_failed or results.has_failed
 pub live is_busy = perform.running
 pub live phase = @progress.phase()
 
@@ -218,7 +201,7 @@ fn record_in_rerun(take next: Rerun, deed: Deed) -> Progress {
     @has_counted = can_dream(next.of) and results.count(next.of, winner == :sleepers)
 
     // Moves that couldn't be saved get another try.
-    if @has_counted and @has_failed {
+    if @has_counted and @kept.has_failed {
       save(_ => {})
       catch_up()
     }
@@ -233,35 +216,34 @@ fn write(chosen: Night, written: Entry) -> Bool { save(it => it.write(chosen, wr
 fn save<R: Owned>(change: pure fn(edit Diary) -> R) -> R {
   erasing.check()
   found = read_saved()
-  stored = found else @held
+  stored = found else @kept.held
 
   // A damaged night can't be written on to until it's mended.
   var next = diary.cut_at_forbidden_deeds(stored, @damaged_nights)
-  damaged = if next != stored or @seen_text == @damaged_text { @seen_text } else { none }
-  may_write = set_aside(damaged, found is none)
-  if @has_failed { next.take_in(@history) }
-  answer = change(edit next)
-  if may_write {
-    // The slot writes nothing while its value stays the same, so it could leave the damage there.
-    if damaged is not none { _ = Storage.set(:local, diary_key, json.encode(next)) }
-    @saved.set(next)
+  has_forbidden_deeds = next != stored
+  shelf: Shelf? = if not @kept.is_damaged and not has_forbidden_deeds {
+    none
+  } else if found is none {
+    :unread
+  } else {
+    :replaced
   }
 
-  @held = next
-  @has_failed = not may_write or @saved.has_failed
-  if not @has_failed { @damaged_nights.clear() }
-  @seen_text = saved_text()
+  if @kept.has_failed { next.take_in(@history) }
+  answer = change(edit next)
+  @kept.save(next, shelf, _ => json.encode(next))
+  if not @kept.has_failed { @damaged_nights.clear() }
   erasing.stamp()
   results.save_pending()
   answer
 }
 
-pub fn saved_text() -> Text? { Storage.get(:local, diary_key) }
+pub fn saved_text() -> Text? { @kept.text() }
 
 // What's saved by now, even if this tab hasn't heard of it.
 fn read_saved() -> Diary? {
   @saved.read_again()
-  check_text()
+  @kept.check_text()
 
   // The slot keeps its old value if it couldn't save, or can't read any of the text.
   if @saved.has_failed or @saved.is_unreadable {
@@ -271,27 +253,9 @@ fn read_saved() -> Diary? {
   }
 }
 
-// The diary's slot would do this by itself, but it goes on to save even if there was no room, and
-// can't know that a deed isn't allowed.
-fn set_aside(damaged: Str?, is_unread: Bool) -> Bool {
-  if is_unread {
-    @replaced.put(none) and @unread.put(damaged)
-  } else {
-    @unread.put(none) and @replaced.put(damaged)
-  }
-}
-
-fn check_text() {
-  text = saved_text()
-  if text == @seen_text { return }
-  @seen_text = text
-  unseen = text else return
-
-  // Text that's just as the page would write it is sound, and a long diary is slow to read again.
-  if unseen != json.encode(@saved.value) and diary_text.is_damaged(unseen) {
-    @damaged_text = unseen
-    damage.tell()
-  }
+// Text that's just as the page would write it is sound, and a long diary is slow to read again.
+fn is_sound(text: Str) -> Bool {
+  text == json.encode(@saved.value) or not diary_text.is_damaged(text)
 }
 
 // The open night is damaged if its replay stopped short.
@@ -355,9 +319,9 @@ pub fn back_to_night() {
 // Drops all but the open night.
 pub fn forget_erased() {
   @is_erased = not @entry.deeds.is_empty()
-  @has_failed = @has_failed and @is_erased
+  if not @is_erased { @kept.stop_waiting() }
   @damaged_nights.clear()
-  @held = read_saved() else Diary()
+  @kept.hold(read_saved() else Diary())
 }
 
 fn catch_up() {
@@ -365,8 +329,8 @@ fn catch_up() {
   found = read_saved() else return
 
   // Unsaved moves wait for the next save, unless they've been erased or another tab has saved them.
-  if @has_failed and (@is_erased or found.has_all_of(@history)) { @has_failed = false }
-  if not @has_failed { @held = found }
+  if @kept.has_failed and (@is_erased or found.has_all_of(@history)) { @kept.stop_waiting() }
+  if not @kept.has_failed { @kept.hold(found) }
   if @history.entry(@night).deeds == @entry.deeds {
     @is_erased = false
     return
