@@ -8,7 +8,11 @@ limits site
   only site/src/rules/ may use site/src/rules/dream.stet except site/src/rules/dream.Dream.position, site/src/rules/dream.Dream.turn, site/src/rules/dream.Dream.before, site/src/rules/dream.Dream.path
 
   // Replaying made-up deeds would tell what a move is worth too.
-  only site/src/game, site/src/rules/diary_text may use site/src/rules/diary.replay
-  only site/src/game may use site/src/rules/diary.cut_at_forbidden_deeds
+  only site/src/saving/tonight, site/src/surveys, site/src/rules/diary_text may use site/src/rules/diary.replay
+  only site/src/saving/diary_store may use site/src/rules/diary.cut_at_forbidden_deeds
+
+  // So would saving them, and opening their night. Only the game saves a deed.
+  only site/src/saving, site/src/saving/ may use site/src/saving/
+  only site/src/game may use site/src/saving.record
 
 ui site/

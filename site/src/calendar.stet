@@ -4,6 +4,7 @@ import widgets/dialog
 import ./game
 import ./rules/diary { Entry }
 import ./rules/nights { Night }
+import ./saving
 
 pub view Calendar() {
   var is_open = false
@@ -14,7 +15,7 @@ pub view Calendar() {
   }
 
   <button class="night ghost" aria-haspopup="dialog" on.click={@is_open = true}>
-    "Night {game.night} · {nights.title(game.night)}"
+    "Night {saving.night} · {nights.title(saving.night)}"
     <Icon name={icons.chevron_down}/>
   </button>
   if @is_open {
@@ -27,8 +28,8 @@ pub view Calendar() {
       </header>
       <p class="aside">"Every one can be won, and each keeps its own map."</p>
       <div class="nights choices">
-        for night in game.history.nights_on_offer() key night {
-          <Card night={night} entry={game.history.entry(night)} on.choose={choose(night)}/>
+        for night in saving.history.nights_on_offer() key night {
+          <Card night={night} entry={saving.history.entry(night)} on.choose={choose(night)}/>
         }
       </div>
     </dialog.Dialog>
@@ -39,8 +40,8 @@ view Card(night: Night, entry: Entry, on.choose) {
   <button
     class="plain"
     class.won={entry.is_won}
-    aria-current={night == game.night}
-    autofocus={night == game.night}
+    aria-current={night == saving.night}
+    autofocus={night == saving.night}
     on.click={on.choose()}
   >
     <Icon name={if entry.is_won { icons.sun } else { icons.moon }}/>

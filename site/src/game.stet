@@ -1,11 +1,5 @@
 // The page's state, and all that the player can do to it.
-import json
-import storage
-import worker
-import ./erasing
 import ./results
-import ./rules/diary { Diary, Entry }
-import ./rules/diary_text
 import ./rules/lesson { Lesson }
 import ./rules/nights { Night }
 import ./rules/progress { Deed, Progress }
@@ -14,10 +8,9 @@ import ./rules/refutation { Refutation }
 import ./rules/rerun { Rerun }
 import ./rules/solver { Solver }
 import ./rules/stair { Step }
-import ./saving/damage { Shelf }
-import ./saving/keys
-import ./saving/store
+import ./saving
 import ./sound
+import ./surveys
 import ./theater
 
 // What the stair and the story are showing: the race as it stands, one of the moves so far, or the
@@ -32,17 +25,9 @@ pub fn Subject.move(self) -> Int? {
   }
 }
 
-live saved = storage.slot(keys.diary, Diary(), from_text: diary_text.read)
-live other_tabs = storage.watch(keys.diary, on.outside_change: catch_up())
-live kept = store.kept_in(keys.diary, @saved, text => is_sound(text))
+live other_tabs = saving.diary_watch(on.change: catch_up())
 
 var solver = Solver()
-pub var night: Night = @kept.held.latest
-var night_progress = diary.replay(@night, @kept.held.entry(@night).deeds)
-live entry = Entry.of(@night_progress)
-
-// Whether the open night's deeds have been erased. They're still shown, but only a deed saves them.
-var is_erased = false
 
 // The recurring dream that's being played. The open night waits behind it.
 var rerun: Rerun? = none
@@ -55,16 +40,9 @@ pub var has_counted = false
 var earned: Lesson? = none
 
 // The night or the recurring dream that's on show, but for a move that's still playing out.
-pub var progress = @night_progress
+pub var progress = saving.night_progress
 pub var subject = first_subject(@progress)
 
-// The nights that have turned out to hold a deed that isn't allowed, until a save mends them.
-var damaged_nights = Set<Night>()
-
-task check_at_start { check_night() }
-
-pub live history = diary.cut_at_forbidden_deeds(@kept.held, @damaged_nights)
-pub live is_unsaved = @kept.has_failed or results.has_failed
 pub live is_busy = perform.running
 pub live phase = @progress.phase()
 
@@ -158,7 +136,7 @@ fn interrupt() {
 // the picture.
 fn race(from: Step) {
   before = @progress.position()
-  next = record(:play(from)) else return load(@night)
+  next = record(:play(from)) else return
   await theater.play_turn(before, from, next.dream.turn(next.here).reply)
   match next.position().winner() {
     some(:shadows) => await theater.collapse(next.position())
@@ -181,16 +159,16 @@ fn refute(id: Int, line: Refutation) {
   theater.clear()
 }
 
-// Saves a deed, and returns the progress that it makes. Gives none if another tab got there first.
+// Saves a deed, and returns the progress that it makes. If another tab got there first, this shows
+// that tab's deeds instead, and gives none.
 fn record(deed: Deed) -> Progress? {
   if not @progress.allows(deed) { panic("the page offers only deeds that are allowed") }
   if @rerun is some(current) { return record_in_rerun(current, deed) }
   var next = @progress
   next.apply(deed, edit @solver)
-  if not write(@night, Entry.of(next)) { return none }
-  @night_progress = next
-  @is_erased = false
-  next
+  if saving.record(next) { return next }
+  show_night()
+  none
 }
 
 fn record_in_rerun(take next: Rerun, deed: Deed) -> Progress {
@@ -198,99 +176,25 @@ fn record_in_rerun(take next: Rerun, deed: Deed) -> Progress {
   @rerun = next
   @earned = lesson.of(next, edit @solver)
   if deed is :play(_) and next.progress.position().winner() is some(winner) {
-    @has_counted = can_dream(next.of) and results.count(next.of, winner == :sleepers)
-
-    // Moves that couldn't be saved get another try.
-    if @has_counted and @kept.has_failed {
-      save(_ => {})
-      catch_up()
-    }
+    catch_up()
+    @has_counted = surveys.can_dream(next.of) and results.count(next.of, winner == :sleepers)
   }
 
   next.progress
-}
-
-fn write(chosen: Night, written: Entry) -> Bool { save(it => it.write(chosen, written)) }
-
-// Every change to the saved diary goes through here.
-fn save<R: Owned>(change: pure fn(edit Diary) -> R) -> R {
-  erasing.check()
-  found = read_saved()
-  stored = found else @kept.held
-
-  // A damaged night can't be written on to until it's mended.
-  var next = diary.cut_at_forbidden_deeds(stored, @damaged_nights)
-  has_forbidden_deeds = next != stored
-  shelf: Shelf? = if not @kept.is_damaged and not has_forbidden_deeds {
-    none
-  } else if found is none {
-    :unread
-  } else {
-    :replaced
-  }
-
-  if @kept.has_failed { next.take_in(@history) }
-  answer = change(edit next)
-  @kept.save(next, shelf, _ => json.encode(next))
-  if not @kept.has_failed { @damaged_nights.clear() }
-  erasing.stamp()
-  results.save_pending()
-  answer
-}
-
-pub fn saved_text() -> Text? { @kept.text() }
-
-// What's saved by now, even if this tab hasn't heard of it.
-fn read_saved() -> Diary? {
-  @saved.read_again()
-  @kept.check_text()
-
-  // The slot keeps its old value if it couldn't save, or can't read any of the text.
-  if @saved.has_failed or @saved.is_unreadable {
-    diary_text.read(try saved_text())
-  } else {
-    @saved.found
-  }
-}
-
-// Text that's just as the page would write it is sound, and a long diary is slow to read again.
-fn is_sound(text: Str) -> Bool {
-  text == json.encode(@saved.value) or not diary_text.is_damaged(text)
-}
-
-// The open night is damaged if its replay stopped short.
-fn check_night() {
-  if @history.entry(@night).deeds == @entry.deeds { return }
-  @damaged_nights.add(@night)
-  damage.tell()
 }
 
 pub fn open_night(chosen: Night) {
   interrupt()
   show_stair()
   @rerun = none
-
-  // Loading comes first, so that the save mends any damage, and sets the text aside as it was.
-  load(chosen)
-  save(it => it.latest = chosen)
-
-  // The save may have brought in another tab's moves.
-  if @history.entry(chosen).deeds != @entry.deeds { load(chosen) }
-}
-
-fn load(chosen: Night) {
-  if chosen != @night { @solver = Solver() }
-  @night = chosen
-  @night_progress = diary.replay(chosen, @history.entry(chosen).deeds)
-  @is_erased = false
-  check_night()
-  if @rerun is not none { return }
-  theater.clear()
-  show(@night_progress)
+  if chosen != saving.night { @solver = Solver() }
+  saving.open_night(chosen)
+  show_night()
 }
 
 pub fn open_dream(chosen: Recurring) {
-  if not can_dream(chosen) { return }
+  catch_up()
+  if not surveys.can_dream(chosen) { return }
   interrupt()
   show_stair()
   @solver = Solver()
@@ -300,70 +204,24 @@ pub fn open_dream(chosen: Recurring) {
   show(begun.progress)
 }
 
-// This asks the newest diary, since the list of dreams may be behind another tab.
-fn can_dream(chosen: Recurring) -> Bool {
-  catch_up()
-  var newest = read_saved() else Diary()
-  newest.take_in(@history)
-  dreams = survey_one(chosen.night, newest.entry(chosen.night).deeds).dreams
-  dreams.any(it => it.id() == chosen.id() and not it.is_on_hold)
-}
-
 pub fn back_to_night() {
   interrupt()
   show_stair()
   @rerun = none
-  show(@night_progress)
+  show_night()
 }
 
-// Drops all but the open night.
-pub fn forget_erased() {
-  @is_erased = not @entry.deeds.is_empty()
-  if not @is_erased { @kept.stop_waiting() }
-  @damaged_nights.clear()
-  @kept.hold(read_saved() else Diary())
-}
-
+// Follows another tab. A recurring dream isn't disturbed, and its night is shown afterward.
 fn catch_up() {
-  erasing.check()
-  found = read_saved() else return
-
-  // Unsaved moves wait for the next save, unless they've been erased or another tab has saved them.
-  if @kept.has_failed and (@is_erased or found.has_all_of(@history)) { @kept.stop_waiting() }
-  if not @kept.has_failed { @kept.hold(found) }
-  if @history.entry(@night).deeds == @entry.deeds {
-    @is_erased = false
-    return
+  if saving.catch_up() and @rerun is none {
+    interrupt()
+    show_night()
   }
-
-  // A save that another tab made at the same moment may have written over this one's.
-  if not @is_erased and @history.is_covered_by(@night, @entry.deeds) and write(@night, @entry) {
-    return
-  }
-
-  if @rerun is none { interrupt() }
-  load(@night)
 }
 
-// A night's recurring dreams, as they are after these deeds.
-pub data Survey { night: Night, deeds: List<Deed>, dreams: List<Recurring> }
-
-// Replaying a night means solving it, so this is done in a worker if one can be had.
-pub fn survey(chosen: [Night]) -> List<Survey> {
-  written = chosen.map(it => (it, @history.entry(it).deeds))
-  if await worker.run(() => written.map(it => survey_one(it.0, it.1))) is some(done) { return done }
-
-  var surveys = List<Survey>()
-  for (number, deeds) in written {
-    surveys.push(survey_one(number, deeds))
-    await sleep(20ms)
-  }
-
-  surveys
-}
-
-fn survey_one(chosen: Night, deeds: [Deed]) -> Survey {
-  Survey { night: chosen, deeds, dreams: recurring.of_night(chosen, diary.replay(chosen, deeds)) }
+fn show_night() {
+  theater.clear()
+  show(saving.night_progress)
 }
 
 fn show(take next: Progress) {
@@ -402,15 +260,15 @@ pub fn recall_neighbor(offset: Int) {
 }
 
 // The guessed move stays on show, whether or not it was the one.
-pub fn guess(id: Int) { @progress = record(:guess(id)) else return load(@night) }
+pub fn guess(id: Int) { @progress = record(:guess(id)) else return }
 
-pub fn give_up() { show(record(:give_up) else return load(@night)) }
+pub fn give_up() { show(record(:give_up) else return) }
 
 // Goes back into the dream, to just before this move.
 pub fn resume(id: Int) {
   interrupt()
   show_stair()
-  show(record(:resume(@progress.dream.turn(id).parent)) else return load(@night))
+  show(record(:resume(@progress.dream.turn(id).parent)) else return)
 }
 
 // On a phone, the stair may have been scrolled away to reach a button.

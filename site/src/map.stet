@@ -5,6 +5,7 @@ import ./game
 import ./rules/chart { Spot }
 import ./rules/dream { Verdict, start }
 import ./rules/nights { Night }
+import ./saving
 import ./words
 
 const row_height = 34
@@ -28,11 +29,11 @@ pub view DreamMap() {
   var reached: (Night, Int)? = none
 
   task follow {
-    restart on game.night, game.progress.here, game.subject.move()
+    restart on saving.night, game.progress.here, game.subject.move()
 
     here = game.progress.here
-    @followed = if @reached == (game.night, here) { game.subject.move() else here } else { here }
-    @reached = (game.night, here)
+    @followed = if @reached == (saving.night, here) { game.subject.move() else here } else { here }
+    @reached = (saving.night, here)
     await next_draw()
     scroll_to(@followed)
   }

@@ -8,6 +8,7 @@ import ./paint/scene { Scene }
 import ./paint/sky
 import ./rules/dream { start }
 import ./rules/stair { Step }
+import ./saving
 import ./theater
 
 // The step that the pointer or the focus is on.
@@ -17,7 +18,7 @@ pub fn point_at(step: Step?) { @pointed = step }
 
 // A button that's removed or disabled never hears the pointer leave.
 task forget_pointed {
-  restart on game.is_busy, game.night, game.recurring_dream
+  restart on game.is_busy, saving.night, game.recurring_dream
 
   @pointed = none
 }

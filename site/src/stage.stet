@@ -5,6 +5,7 @@ import ./paint/scene { Scene }
 import ./paint/sky { Sky }
 import ./picture
 import ./rules/stair { Step }
+import ./saving
 import ./theater
 import ./words
 
@@ -55,7 +56,7 @@ pub view Stage() {
       on.mount={await run_stair(element)}
     ></canvas>
     for from in game.choices { <Landing from={from}/> }
-    if game.is_unsaved { <p class="unsaved" role="status">"Not saved"</p> }
+    if saving.is_unsaved { <p class="unsaved" role="status">"Not saved"</p> }
   </div>
 }
 

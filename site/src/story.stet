@@ -7,6 +7,7 @@ import ./review { Guessing, Memory, MissedStep, Refuting }
 import ./rules/dream { start }
 import ./rules/nights
 import ./rules/stair { bed }
+import ./saving
 import ./teaching { Teaching }
 import ./words
 
@@ -24,7 +25,7 @@ pub view Story() {
     if game.recurring_dream is not none {
       <button class="leave ghost" on.click={game.back_to_night()}>
         <Icon name={icons.arrow_left}/>
-        "Back to night {game.night}"
+        "Back to night {saving.night}"
       </button>
     }
   </section>
@@ -73,10 +74,10 @@ view Morning() {
   // On a phone, the button's focus would scroll "Not saved" away just as the player may leave.
   task keep_warning_in_view {
     await next_draw()
-    if game.is_unsaved { game.show_stair() }
+    if saving.is_unsaved { game.show_stair() }
   }
 
-  <p class="eyebrow">"Night {game.night} is won"</p>
+  <p class="eyebrow">"Night {saving.night} is won"</p>
   <h2>"You sleep till morning."</h2>
   <p>
     "All three are tucked in after {@progress.path().size} moves, and the sun finds "
@@ -88,7 +89,7 @@ view Morning() {
   </dl>
   <p class="aside">"Choose a move on the map to look back, or to try another way from there."</p>
   <div class="row">
-    if nights.after(game.night) is some(next) {
+    if nights.after(saving.night) is some(next) {
       <button class="primary" autofocus on.click={game.open_night(next)}>
         "On to night {next}"
       </button>

@@ -3,6 +3,7 @@
 import json
 import storage
 import ./damage { Shelf }
+import ./erasing
 
 // The slot is the caller's, since Stet checks the saved type only of a slot whose key is a
 // constant.
@@ -66,5 +67,6 @@ pub helper kept_in<T: Copy + Owned + json.Json>(
     now = text()
     if now != @seen { @is_damaged = false }
     @seen = now
+    erasing.stamp()
   }
 }
