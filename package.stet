@@ -15,4 +15,7 @@ limits site
   only site/src/saving, site/src/saving/ may use site/src/saving/
   only site/src/game may use site/src/saving.record
 
+  // A recurring dream is begun only once the game has checked that it isn't on hold.
+  only site/src/game may use site/src/reruns.begin
+
 ui site/

@@ -48,7 +48,7 @@ view Page() {
     <Stage/>
     <div class="side-panels">
       <Story/>
-      if game.recurring_dream is none { <DreamMap/> }
+      if game.is_night { <DreamMap/> }
     </div>
     <toasts.ToastList/>
   </main>

@@ -12,7 +12,7 @@ const most_batches = 20
 var surveyed = Map<Night, Survey>()
 
 // The night that's on show needs no replaying.
-live on_show: Night? = if game.recurring_dream is none { saving.night } else { none }
+live on_show: Night? = if game.is_night { saving.night } else { none }
 
 live candidates = saving.history.nights_with_guesses()
 
@@ -27,7 +27,7 @@ pub live all: List<Recurring> = @candidates.flat_map(night => @surveyed.get(nigh
 pub live due = @all.filter(dream => results.is_due(dream))
 
 task survey_open_night {
-  run while game.recurring_dream is none
+  run while game.is_night
   restart on saving.night, game.progress.deeds
 
   (night, progress) = (saving.night, game.progress)

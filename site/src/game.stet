@@ -1,11 +1,10 @@
 // The page's state, and all that the player can do to it.
-import ./results
+import ./reruns
 import ./rules/lesson { Lesson }
 import ./rules/nights { Night }
 import ./rules/progress { Deed, Progress }
 import ./rules/recurring { Recurring }
 import ./rules/refutation { Refutation }
-import ./rules/rerun { Rerun }
 import ./rules/solver { Solver }
 import ./rules/stair { Step }
 import ./saving
@@ -29,15 +28,8 @@ live other_tabs = saving.diary_watch(on.change: catch_up())
 
 var solver = Solver()
 
-// The recurring dream that's being played. The open night waits behind it.
-var rerun: Rerun? = none
-pub live recurring_dream: Recurring? = @rerun?.of
-
-// Whether the last one to be finished was more than practice.
-pub var has_counted = false
-
-// Its lesson, once that's been earned.
-var earned: Lesson? = none
+// Whether it's the open night that's on show, and not a recurring dream.
+pub live is_night = reruns.dream is none
 
 // The night or the recurring dream that's on show, but for a move that's still playing out.
 pub var progress = saving.night_progress
@@ -53,20 +45,14 @@ pub live position = match @subject {
 }
 
 // A recurring dream's lesson takes the place of the memory of its move.
-pub live dream_lesson: Lesson? = if @rerun is not none
-    and @earned is some(it)
-    and @subject == :memory(it.id) {
+pub live dream_lesson: Lesson? = if reruns.earned is some(it) and @subject == :memory(it.id) {
   it
 } else {
   none
 }
 
 // The night's move that's being looked back at, until its refutation sets the figures moving.
-live recalled: Int? = if @rerun is none and not @is_busy and @subject is :memory(id) {
-  id
-} else {
-  none
-}
+live recalled: Int? = if @is_night and not @is_busy and @subject is :memory(id) { id } else { none }
 
 pub live night_lesson: Lesson? = lesson_of_memory(@progress, try @recalled)
 
@@ -88,7 +74,7 @@ pub live choices: List<Step> = if @is_busy or @subject is :memory(_) {
 
 // The number of the move that led to a moment. A recurring dream keeps its night's numbers.
 pub fn move_number(id: Int) -> Int {
-  (@recurring_dream?.route.size else 0) + @progress.dream.path(id).size
+  (reruns.dream?.route.size else 0) + @progress.dream.path(id).size
 }
 
 // Moves a sleepwalker, in the race or in a refutation, whichever is showing.
@@ -144,7 +130,7 @@ fn race(from: Step) {
       sound.sunrise()
 
       // The lesson is about to take them out of bed again.
-      if @rerun is not none { await sleep(700ms) }
+      if not @is_night { await sleep(700ms) }
     }
     none => {}
   }
@@ -163,7 +149,7 @@ fn refute(id: Int, line: Refutation) {
 // that tab's deeds instead, and gives none.
 fn record(deed: Deed) -> Progress? {
   if not @progress.allows(deed) { panic("the page offers only deeds that are allowed") }
-  if @rerun is some(current) { return record_in_rerun(current, deed) }
+  if not @is_night { return record_in_rerun(deed) }
   var next = @progress
   next.apply(deed, edit @solver)
   if saving.record(next) { return next }
@@ -171,22 +157,19 @@ fn record(deed: Deed) -> Progress? {
   none
 }
 
-fn record_in_rerun(take next: Rerun, deed: Deed) -> Progress {
-  next.apply(deed, edit @solver)
-  @rerun = next
-  @earned = lesson.of(next, edit @solver)
-  if deed is :play(_) and next.progress.position().winner() is some(winner) {
-    catch_up()
-    @has_counted = surveys.can_dream(next.of) and results.count(next.of, winner == :sleepers)
+fn record_in_rerun(deed: Deed) -> Progress {
+  next = reruns.apply(deed, edit @solver)
+  if deed is :play(_) and next.position().winner() is some(winner) {
+    reruns.finish(winner == :sleepers)
   }
 
-  next.progress
+  next
 }
 
 pub fn open_night(chosen: Night) {
   interrupt()
   show_stair()
-  @rerun = none
+  reruns.leave()
   if chosen != saving.night { @solver = Solver() }
   saving.open_night(chosen)
   show_night()
@@ -198,22 +181,19 @@ pub fn open_dream(chosen: Recurring) {
   interrupt()
   show_stair()
   @solver = Solver()
-  begun = Rerun(chosen, edit @solver)
-  @rerun = begun
-  @earned = none
-  show(begun.progress)
+  show(reruns.begin(chosen, edit @solver))
 }
 
 pub fn back_to_night() {
   interrupt()
   show_stair()
-  @rerun = none
+  reruns.leave()
   show_night()
 }
 
 // Follows another tab. A recurring dream isn't disturbed, and its night is shown afterward.
 fn catch_up() {
-  if saving.catch_up() and @rerun is none {
+  if saving.catch_up() and @is_night {
     interrupt()
     show_night()
   }
@@ -231,7 +211,7 @@ fn show(take next: Progress) {
 
 // Where the player has something to do next.
 fn first_subject(progress: Progress) -> Subject {
-  if @rerun is not none and @earned is some(it) { return :memory(it.id) }
+  if reruns.earned is some(it) { return :memory(it.id) }
   if progress.position().winner() != :shadows { return :present }
   :memory(progress.found_step() else progress.suspects()[0])
 }

@@ -7,7 +7,7 @@ import ./words
 pub view Lines(lesson: Lesson) {
   <ul
     class="lines"
-    class.over-map={game.recurring_dream is none}
+    class.over-map={game.is_night}
     aria-label="Your choices at move {game.move_number(lesson.id)}"
   >
     for line in lesson.lines {

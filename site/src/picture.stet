@@ -6,6 +6,7 @@ import ./paint/layout { Layout }
 import ./paint/route { Arrow }
 import ./paint/scene { Scene }
 import ./paint/sky
+import ./reruns
 import ./rules/dream { start }
 import ./rules/stair { Step }
 import ./saving
@@ -18,12 +19,12 @@ pub fn point_at(step: Step?) { @pointed = step }
 
 // A button that's removed or disabled never hears the pointer leave.
 task forget_pointed {
-  restart on game.is_busy, saving.night, game.recurring_dream
+  restart on game.is_busy, saving.night, reruns.dream
 
   @pointed = none
 }
 
-live shown_lesson = if game.recurring_dream is none { game.night_lesson } else { game.dream_lesson }
+live shown_lesson = if game.is_night { game.night_lesson } else { game.dream_lesson }
 
 pub live plan = Layout.of(game.progress.dream.position(start))
 
@@ -45,7 +46,7 @@ pub live scene = match theater.playing {
 }
 
 pub live weather = match game.phase {
-  _ if game.recurring_dream is not none => sky.recurring
+  _ if not game.is_night => sky.recurring
   :dreaming => sky.dream
   :guessing | :awake => sky.bedroom
   :morning => sky.morning

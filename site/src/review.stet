@@ -9,9 +9,6 @@ import ./words
 
 const waiting = "This race has moved on from here, so your other moves stay hidden until it's over."
 
-// A recurring dream can't be resumed.
-live is_night = game.recurring_dream is none
-
 pub view Guessing(id: Int) {
   live progress = game.progress
 
@@ -84,13 +81,14 @@ pub view Memory(id: Int) {
     match @progress.told.get(id) {
       _ if game.is_lesson_waiting => "{waiting}"
       some(:held) => "The race was still yours after it."
-      some(_) if @is_night => "The race was already lost, so the dream can't resume here."
+      some(_) if game.is_night => "The race was already lost, so the dream can't resume here."
       some(_) => "The race was already lost."
       none => "You'll learn what it was worth when you finish a race that includes it."
     }
   </p>
   <div class="row">
-    if @is_night and @progress.can_resume(@progress.dream.turn(id).parent) {
+    // A recurring dream can't be resumed.
+    if game.is_night and @progress.can_resume(@progress.dream.turn(id).parent) {
       <button on.click={game.resume(id)}>"Resume the dream here"</button>
     }
     <Back/>
@@ -102,7 +100,7 @@ view Back() {
     match game.phase {
       :dreaming => "Back to the race"
       :guessing | :awake => "Back to the missed step"
-      :morning => if @is_night { "Back to the morning" } else { "Back to the lesson" }
+      :morning => if game.is_night { "Back to the morning" } else { "Back to the lesson" }
     }
   </button>
 }
@@ -136,7 +134,7 @@ pub view MissedStep(id: Int) {
     <button class="primary" autofocus={@is_latest} on.click={game.show_refutation(id)}>
       "See the refutation"
     </button>
-    if @is_night {
+    if game.is_night {
       <button on.click={game.resume(id)}>"Resume the dream here"</button>
     }
     if not @is_latest { <Back/> }
@@ -163,7 +161,7 @@ pub view Refuting(id: Int, line: Refutation) {
     }
   </div>
   <div class="row">
-    if @is_night {
+    if game.is_night {
       <button class="primary" on.click={game.resume(id)}>"Resume the dream"</button>
     }
     if line.position.is_over() {

@@ -3,6 +3,7 @@ must only panic explicitly
 
 import icons { Icon }
 import ./game
+import ./reruns
 import ./review { Guessing, Memory, MissedStep, Refuting }
 import ./rules/dream { start }
 import ./rules/nights
@@ -22,7 +23,7 @@ pub view Story() {
       :present if game.phase == :morning => <Morning/>
       :present => <Dreaming/>
     }
-    if game.recurring_dream is not none {
+    if not game.is_night {
       <button class="leave ghost" on.click={game.back_to_night()}>
         <Icon name={icons.arrow_left}/>
         "Back to night {saving.night}"
@@ -37,7 +38,7 @@ view Dreaming() {
   live number = game.move_number(@progress.here) + 1
 
   <p class="eyebrow">
-    match game.recurring_dream {
+    match reruns.dream {
       some(recurring) => "{words.place_in(recurring, @number)}"
       none => "Dreaming · move {@number}"
     }

@@ -3,6 +3,7 @@ import ./dream_list { Standing }
 import ./dreams
 import ./game
 import ./lines { Lines }
+import ./reruns
 import ./review
 import ./rules/lesson { Lesson }
 import ./words
@@ -10,7 +11,7 @@ import ./words
 pub view Teaching(lesson: Lesson) {
   live number = game.move_number(lesson.id)
   live is_won = game.phase == :morning
-  live played = game.recurring_dream?.id()
+  live played = reruns.dream?.id()
 
   // Another tab may have put it on hold since it began.
   live current = dreams.all.first_where(it => it.id() == @played)
@@ -18,7 +19,7 @@ pub view Teaching(lesson: Lesson) {
 
   if @is_won {
     <p class="eyebrow">
-      if game.recurring_dream is some(dream) { {words.place_in(dream, @number)} }
+      if reruns.dream is some(dream) { {words.place_in(dream, @number)} }
     </p>
     <h2>"This time you sleep till morning."</h2>
   } else {
@@ -28,7 +29,7 @@ pub view Teaching(lesson: Lesson) {
   <Lines lesson={lesson}/>
   if @current is some(dream) {
     <p class="standing aside">
-      if game.has_counted { "That race counted. " } else { "That was practice. " }
+      if reruns.has_counted { "That race counted. " } else { "That was practice. " }
       <Standing dream={dream}/>
     </p>
   }
