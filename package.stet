@@ -15,7 +15,9 @@ limits site
   only site/src/saving, site/src/saving/ may use site/src/saving/
   only site/src/game may use site/src/saving.record
 
-  // A recurring dream is begun only once the game has checked that it isn't on hold.
-  only site/src/game may use site/src/reruns.begin
+  // A view changes what's on show only by asking the game.
+  only site/src/game may use site/src/reruns.begin, site/src/reruns.finish, site/src/reruns.leave
+  only site/src/game may use site/src/playback.perform, site/src/playback.interrupt
+  only site/src/game, site/src/playback may use site/src/showing.show, site/src/showing.show_in_place, site/src/showing.look_at
 
 ui site/

@@ -11,6 +11,7 @@ import ./rules/refutation { Refutation }
 import ./rules/rerun { Rerun }
 import ./rules/solver { Solver }
 import ./rules/stair { Step }
+import ./showing
 import ./sound { BrowserSpeaker, Speaker }
 import ./stage { Backdrop, Stage }
 import ./story { Story }
@@ -48,7 +49,7 @@ view Page() {
     <Stage/>
     <div class="side-panels">
       <Story/>
-      if game.is_night { <DreamMap/> }
+      if showing.is_night { <DreamMap/> }
     </div>
     <toasts.ToastList/>
   </main>

@@ -1,9 +1,9 @@
 // Every night's recurring dreams, kept up to date with the diary.
-import ./game
 import ./results
 import ./rules/nights { Night }
 import ./rules/recurring { Recurring }
 import ./saving
+import ./showing
 import ./surveys { Survey }
 
 // The list is rebuilt after each batch of nights, so a long diary has larger ones, and not more.
@@ -12,7 +12,7 @@ const most_batches = 20
 var surveyed = Map<Night, Survey>()
 
 // The night that's on show needs no replaying.
-live on_show: Night? = if game.is_night { saving.night } else { none }
+live on_show: Night? = if showing.is_night { saving.night } else { none }
 
 live candidates = saving.history.nights_with_guesses()
 
@@ -27,10 +27,10 @@ pub live all: List<Recurring> = @candidates.flat_map(night => @surveyed.get(nigh
 pub live due = @all.filter(dream => results.is_due(dream))
 
 task survey_open_night {
-  run while game.is_night
-  restart on saving.night, game.progress.deeds
+  run while showing.is_night
+  restart on saving.night, showing.progress.deeds
 
-  (night, progress) = (saving.night, game.progress)
+  (night, progress) = (saving.night, showing.progress)
   dreams = recurring.of_night(night, progress)
   @surveyed[night] = Survey { night, deeds: progress.deeds, dreams }
 }

@@ -1,14 +1,14 @@
 // A lesson's list of moves.
 import icons { Icon }
-import ./game
 import ./rules/lesson { Lesson }
+import ./showing
 import ./words
 
 pub view Lines(lesson: Lesson) {
   <ul
     class="lines"
-    class.over-map={game.is_night}
-    aria-label="Your choices at move {game.move_number(lesson.id)}"
+    class.over-map={showing.is_night}
+    aria-label="Your choices at move {showing.move_number(lesson.id)}"
   >
     for line in lesson.lines {
       <li class={line.winner.name} aria-current={line.move == lesson.made}>

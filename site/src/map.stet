@@ -2,10 +2,12 @@
 import browser
 import icons { Icon }
 import ./game
+import ./playback
 import ./rules/chart { Spot }
 import ./rules/dream { Verdict, start }
 import ./rules/nights { Night }
 import ./saving
+import ./showing
 import ./words
 
 const row_height = 34
@@ -15,7 +17,7 @@ const least_column_width = 30
 const margin = 8.0
 
 pub view DreamMap() {
-  live spots = chart.spots(game.progress.dream)
+  live spots = chart.spots(showing.progress.dream)
   live rows = (@spots.map(spot => spot.row).max() else 0) + 1
 
   live longest = @spots.map(spot => spot.column).max() else 0
@@ -29,10 +31,15 @@ pub view DreamMap() {
   var reached: (Night, Int)? = none
 
   task follow {
-    restart on saving.night, game.progress.here, game.subject.move()
+    restart on saving.night, showing.progress.here, showing.subject.move()
 
-    here = game.progress.here
-    @followed = if @reached == (saving.night, here) { game.subject.move() else here } else { here }
+    here = showing.progress.here
+    @followed = if @reached == (saving.night, here) {
+      showing.subject.move() else here
+    } else {
+      here
+    }
+
     @reached = (saving.night, here)
     await next_draw()
     scroll_to(@followed)
@@ -46,7 +53,7 @@ pub view DreamMap() {
   <section class="map panel" aria-label="The map">
     <header>
       <h2 class="eyebrow">"Map of this dream"</h2>
-      <p class="aside">{game.progress.jolts().with_noun("jolt", "jolts")}</p>
+      <p class="aside">{showing.progress.jolts().with_noun("jolt", "jolts")}</p>
     </header>
     if @longest > 0 { <Numbers longest={@longest} columns={@columns}/> }
     <div
@@ -111,7 +118,7 @@ fn across(column: F64, columns: Int) -> F64 { (column + 0.5) * 100.0 / F64(colum
 fn down(row: Int) -> Int { row * row_height + row_height / 2 }
 
 view Lines(spots: [Spot], columns: Int, rows: Int) {
-  live path = game.progress.path()
+  live path = showing.progress.path()
 
   <svg viewBox="-0.5 -0.5 {columns} {rows}" preserveAspectRatio="none" aria-hidden="true">
     for spot in spots {
@@ -128,7 +135,7 @@ fn line_to(spot: Spot) -> Text {
 }
 
 view Move(spot: Spot, columns: Int) {
-  live progress = game.progress
+  live progress = showing.progress
 
   <button
     id="moment-{spot.id}"
@@ -136,7 +143,7 @@ view Move(spot: Spot, columns: Int) {
     data-verdict={@progress.told.get(spot.id)?.name}
     aria-label={words.name_move(@progress, spot.id, spot.column)}
     aria-current={if @progress.here == spot.id { "step" } else { "false" }}
-    aria-pressed={game.subject.move() == spot.id}
+    aria-pressed={showing.subject.move() == spot.id}
     disabled={not game.can_recall(spot.id)}
     style.left="{across(F64(spot.column), columns)}%"
     style.top="{down(spot.row)}px"
@@ -145,7 +152,7 @@ view Move(spot: Spot, columns: Int) {
 
       // If the page has been scrolled, the card comes back, and the stair outranks it.
       Window.scroll_to("story")
-      game.show_stair()
+      playback.show_stair()
     }
   >
     "{@progress.dream.turn(spot.id).move}"

@@ -1,15 +1,18 @@
 // What the canvases should show, given the state of the game.
 import ./game
+import ./lessons
 import ./paint/brush
 import ./paint/forks { Fork }
 import ./paint/layout { Layout }
 import ./paint/route { Arrow }
 import ./paint/scene { Scene }
 import ./paint/sky
+import ./playback
 import ./reruns
 import ./rules/dream { start }
 import ./rules/stair { Step }
 import ./saving
+import ./showing
 import ./theater
 
 // The step that the pointer or the focus is on.
@@ -19,14 +22,12 @@ pub fn point_at(step: Step?) { @pointed = step }
 
 // A button that's removed or disabled never hears the pointer leave.
 task forget_pointed {
-  restart on game.is_busy, saving.night, reruns.dream
+  restart on playback.is_busy, saving.night, reruns.dream
 
   @pointed = none
 }
 
-live shown_lesson = if game.is_night { game.night_lesson } else { game.dream_lesson }
-
-pub live plan = Layout.of(game.progress.dream.position(start))
+pub live plan = Layout.of(showing.progress.dream.position(start))
 
 pub live scene = match theater.playing {
   some(frame) => Scene {
@@ -37,26 +38,26 @@ pub live scene = match theater.playing {
   }
   none => Scene {
     layout: @plan,
-    position: game.position,
+    position: showing.position,
     choices: game.choices,
-    warned: if game.subject == :present { game.progress.known_slips() } else { [] },
+    warned: if showing.subject == :present { showing.progress.known_slips() } else { [] },
     arrow: arrow(),
     forks: lesson_forks(),
   }
 }
 
-pub live weather = match game.phase {
-  _ if not game.is_night => sky.recurring
+pub live weather = match showing.phase {
+  _ if not showing.is_night => sky.recurring
   :dreaming => sky.dream
   :guessing | :awake => sky.bedroom
   :morning => sky.morning
 }
 
 fn arrow() -> Arrow? {
-  if @shown_lesson is not none { return none }
-  if game.subject is :memory(id) {
-    color = if game.progress.told.get(id) == :missed { brush.alarm } else { brush.candlelight }
-    return Arrow { from: game.progress.dream.turn(id).move, color }
+  if lessons.current is not none { return none }
+  if showing.subject is :memory(id) {
+    color = if showing.progress.told.get(id) == :missed { brush.alarm } else { brush.candlelight }
+    return Arrow { from: showing.progress.dream.turn(id).move, color }
   }
 
   from = try @pointed
@@ -64,7 +65,7 @@ fn arrow() -> Arrow? {
 }
 
 fn lesson_forks() -> List<Fork> {
-  lesson = @shown_lesson else return []
+  lesson = lessons.current else return []
   lesson.lines.map(line => Fork {
     from: line.move,
     wins: line.winner == :sleepers,

@@ -1,20 +1,23 @@
 // The story's cards for looking back: guessing the missed step, recalling a move, and seeing
 // it refuted.
 import ./game
+import ./lessons
 import ./lines { Lines }
 import ./picture
+import ./playback
 import ./rules/progress { Progress }
 import ./rules/refutation { Refutation }
+import ./showing
 import ./words
 
 const waiting = "This race has moved on from here, so your other moves stay hidden until it's over."
 
 pub view Guessing(id: Int) {
-  live progress = game.progress
+  live progress = showing.progress
 
   <p class="eyebrow">"You jolt awake"</p>
   <h2>"Which step woke you?"</h2>
-  if game.night_lesson is some(lesson) {
+  if lessons.current is some(lesson) {
     <Lines lesson={lesson}/>
   } else {
     <p class="aside wide-only">
@@ -33,7 +36,7 @@ pub view Guessing(id: Int) {
   </p>
   <div class="row">
     <button class="primary" disabled={@progress.told.has(id)} on.click={game.guess(id)}>
-      "It was move {game.move_number(id)}"
+      "It was move {showing.move_number(id)}"
     </button>
     <button class="ghost" on.click={game.give_up()}>"Just show me"</button>
   </div>
@@ -41,18 +44,18 @@ pub view Guessing(id: Int) {
 
 // The moves of the attempt that was just lost.
 view Moves(chosen: Int) {
-  live progress = game.progress
+  live progress = showing.progress
 
   <div class="moves" role="group" aria-label="Your moves">
     for id in @progress.path() key id {
       <button
         class="plain"
         data-verdict={@progress.told.get(id)?.name}
-        aria-label={words.name_move(@progress, id, game.move_number(id))}
+        aria-label={words.name_move(@progress, id, showing.move_number(id))}
         aria-pressed={id == chosen}
         on.click={game.recall(id)}
       >
-        <b>"{game.move_number(id)}"</b>
+        <b>"{showing.move_number(id)}"</b>
         <small>{words.brief(@progress.dream.before(id), @progress.dream.turn(id).move)}</small>
       </button>
     }
@@ -61,8 +64,8 @@ view Moves(chosen: Int) {
 
 // Any move but a missed step that's been found.
 pub view Memory(id: Int) {
-  live progress = game.progress
-  live number = game.move_number(id)
+  live progress = showing.progress
+  live number = showing.move_number(id)
 
   <p class="eyebrow">"Looking back"</p>
   <h2>
@@ -72,23 +75,23 @@ pub view Memory(id: Int) {
       none => "Move {@number} is still a mystery."
     }
   </h2>
-  if game.night_lesson is some(lesson) {
+  if lessons.current is some(lesson) {
     <Lines lesson={lesson}/>
   } else {
     <p>{words.recount(@progress.dream, id)}</p>
   }
   <p class="aside">
     match @progress.told.get(id) {
-      _ if game.is_lesson_waiting => "{waiting}"
+      _ if lessons.is_waiting => "{waiting}"
       some(:held) => "The race was still yours after it."
-      some(_) if game.is_night => "The race was already lost, so the dream can't resume here."
+      some(_) if showing.is_night => "The race was already lost, so the dream can't resume here."
       some(_) => "The race was already lost."
       none => "You'll learn what it was worth when you finish a race that includes it."
     }
   </p>
   <div class="row">
     // A recurring dream can't be resumed.
-    if game.is_night and @progress.can_resume(@progress.dream.turn(id).parent) {
+    if showing.is_night and @progress.can_resume(@progress.dream.turn(id).parent) {
       <button on.click={game.resume(id)}>"Resume the dream here"</button>
     }
     <Back/>
@@ -97,30 +100,30 @@ pub view Memory(id: Int) {
 
 view Back() {
   <button class="ghost" on.click={game.stop_recalling()}>
-    match game.phase {
+    match showing.phase {
       :dreaming => "Back to the race"
       :guessing | :awake => "Back to the missed step"
-      :morning => if game.is_night { "Back to the morning" } else { "Back to the lesson" }
+      :morning => if showing.is_night { "Back to the morning" } else { "Back to the lesson" }
     }
   </button>
 }
 
 pub view MissedStep(id: Int) {
-  live progress = game.progress
+  live progress = showing.progress
   live before = @progress.dream.before(id)
   live move = @progress.dream.turn(id).move
-  live is_latest = game.phase == :awake and @progress.found_step() == id
+  live is_latest = showing.phase == :awake and @progress.found_step() == id
 
   <p class="eyebrow">
     if @is_latest { {praise(@progress.guesses)} } else { "Looking back" }
   </p>
-  <h2>"Move {game.move_number(id)} is the step that woke you."</h2>
-  if game.night_lesson is some(lesson) {
+  <h2>"Move {showing.move_number(id)} is the step that woke you."</h2>
+  if lessons.current is some(lesson) {
     <Lines lesson={lesson}/>
   } else {
     <p>{words.tell(@before, @move)}</p>
     <p class="aside">
-      if game.is_lesson_waiting {
+      if lessons.is_waiting {
         "{waiting}"
       } else {
         "Before it, you could force a win. After it, nothing could save you."
@@ -134,7 +137,7 @@ pub view MissedStep(id: Int) {
     <button class="primary" autofocus={@is_latest} on.click={game.show_refutation(id)}>
       "See the refutation"
     </button>
-    if game.is_night {
+    if showing.is_night {
       <button on.click={game.resume(id)}>"Resume the dream here"</button>
     }
     if not @is_latest { <Back/> }
@@ -142,7 +145,7 @@ pub view MissedStep(id: Int) {
 }
 
 pub view Refuting(id: Int, line: Refutation) {
-  <p class="eyebrow">"The refutation of move {game.move_number(id)}"</p>
+  <p class="eyebrow">"The refutation of move {showing.move_number(id)}"</p>
   <h2>
     if line.position.is_over() { "The shadows are home first." } else { "Now every try loses." }
   </h2>
@@ -150,7 +153,7 @@ pub view Refuting(id: Int, line: Refutation) {
   <div class="tries" role="group" aria-label="Your tries">
     for option in line.tries {
       <button
-        disabled={game.is_busy}
+        disabled={playback.is_busy}
         on.pointerenter={picture.point_at(option.move)}
         on.pointerleave={picture.point_at(none)}
         on.click={game.move(option.move)}
@@ -161,13 +164,13 @@ pub view Refuting(id: Int, line: Refutation) {
     }
   </div>
   <div class="row">
-    if game.is_night {
+    if showing.is_night {
       <button class="primary" on.click={game.resume(id)}>"Resume the dream"</button>
     }
     if line.position.is_over() {
       <button class="ghost" on.click={game.show_refutation(id)}>"See it again"</button>
     } else {
-      <button class="ghost" disabled={game.is_busy} on.click={game.play_out()}>
+      <button class="ghost" disabled={playback.is_busy} on.click={game.play_out()}>
         "Play it out"
       </button>
     }

@@ -6,6 +6,7 @@ import ./paint/sky { Sky }
 import ./picture
 import ./rules/stair { Step }
 import ./saving
+import ./showing
 import ./theater
 import ./words
 
@@ -66,7 +67,7 @@ view Landing(from: Step) {
 
   <button
     class="landing plain"
-    aria-label="Move {words.move(game.position, from)}"
+    aria-label="Move {words.move(showing.position, from)}"
     style.left="{@area.left}%"
     style.top="{@area.top}%"
     style.width="{@area.width}%"

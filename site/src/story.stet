@@ -3,27 +3,30 @@ must only panic explicitly
 
 import icons { Icon }
 import ./game
+import ./lessons
+import ./playback
 import ./reruns
 import ./review { Guessing, Memory, MissedStep, Refuting }
 import ./rules/dream { start }
 import ./rules/nights
 import ./rules/stair { bed }
 import ./saving
+import ./showing
 import ./teaching { Teaching }
 import ./words
 
 pub view Story() {
   <section id="story" class="story panel" aria-label="The story" aria-live="polite" tabindex="-1">
-    match game.subject {
-      _ if game.dream_lesson is some(lesson) => <Teaching lesson={lesson}/>
-      :memory(id) if game.phase == :guessing => <Guessing id={id}/>
-      :memory(id) if game.progress.told.get(id) == :missed => <MissedStep id={id}/>
+    match showing.subject {
+      _ if not showing.is_night and lessons.current is some(lesson) => <Teaching lesson={lesson}/>
+      :memory(id) if showing.phase == :guessing => <Guessing id={id}/>
+      :memory(id) if showing.progress.told.get(id) == :missed => <MissedStep id={id}/>
       :memory(id) => <Memory id={id}/>
       :refuting(id, line) => <Refuting id={id} line={line}/>
-      :present if game.phase == :morning => <Morning/>
+      :present if showing.phase == :morning => <Morning/>
       :present => <Dreaming/>
     }
-    if not game.is_night {
+    if not showing.is_night {
       <button class="leave ghost" on.click={game.back_to_night()}>
         <Icon name={icons.arrow_left}/>
         "Back to night {saving.night}"
@@ -33,9 +36,9 @@ pub view Story() {
 }
 
 view Dreaming() {
-  live progress = game.progress
+  live progress = showing.progress
   live slips = @progress.known_slips()
-  live number = game.move_number(@progress.here) + 1
+  live number = showing.move_number(@progress.here) + 1
 
   <p class="eyebrow">
     match reruns.dream {
@@ -69,13 +72,13 @@ view Dreaming() {
 }
 
 view Morning() {
-  live progress = game.progress
+  live progress = showing.progress
   live stranded = 3 - @progress.position().shadows.count_on(bed)
 
   // On a phone, the button's focus would scroll "Not saved" away just as the player may leave.
   task keep_warning_in_view {
     await next_draw()
-    if saving.is_unsaved { game.show_stair() }
+    if saving.is_unsaved { playback.show_stair() }
   }
 
   <p class="eyebrow">"Night {saving.night} is won"</p>

@@ -6,11 +6,12 @@ import ./lines { Lines }
 import ./reruns
 import ./review
 import ./rules/lesson { Lesson }
+import ./showing
 import ./words
 
 pub view Teaching(lesson: Lesson) {
-  live number = game.move_number(lesson.id)
-  live is_won = game.phase == :morning
+  live number = showing.move_number(lesson.id)
+  live is_won = showing.phase == :morning
   live played = reruns.dream?.id()
 
   // Another tab may have put it on hold since it began.
@@ -23,7 +24,7 @@ pub view Teaching(lesson: Lesson) {
     </p>
     <h2>"This time you sleep till morning."</h2>
   } else {
-    <p class="eyebrow">{review.praise(game.progress.guesses)}</p>
+    <p class="eyebrow">{review.praise(showing.progress.guesses)}</p>
     <h2>"Move {@number} is the step that woke you."</h2>
   }
   <Lines lesson={lesson}/>
