@@ -1,6 +1,6 @@
 // The button that names the night, and the dialog for choosing another.
 import icons { Icon }
-import widgets/dialog
+import ./chooser { Chooser }
 import ./game
 import ./rules/diary { Entry }
 import ./rules/nights { Night }
@@ -19,20 +19,14 @@ pub view Calendar() {
     <Icon name={icons.chevron_down}/>
   </button>
   if @is_open {
-    <dialog.Dialog class="chooser" aria-label="Choose a night" on.close={@is_open = false}>
-      <header>
-        <h2>"Choose a night"</h2>
-        <button class="ghost icon" aria-label="Close" on.click={@is_open = false}>
-          <Icon name={icons.x}/>
-        </button>
-      </header>
+    <Chooser title="Choose a night" on.close={@is_open = false}>
       <p class="aside">"Every one can be won, and each keeps its own map."</p>
       <div class="nights choices">
         for night in saving.history.nights_on_offer() key night {
           <Card night={night} entry={saving.history.entry(night)} on.choose={choose(night)}/>
         }
       </div>
-    </dialog.Dialog>
+    </Chooser>
   }
 }
 

@@ -1,6 +1,6 @@
 // The button that counts the recurring dreams that are due, and the dialog that lists them all.
 import icons { Icon }
-import widgets/dialog
+import ./chooser { Chooser }
 import ./dreams
 import ./game
 import ./results
@@ -26,13 +26,7 @@ pub view DreamList() {
     "Recurring dreams{@count}"
   </button>
   if @is_open {
-    <dialog.Dialog class="chooser" aria-label="Your recurring dreams" on.close={@is_open = false}>
-      <header>
-        <h2>"Your recurring dreams"</h2>
-        <button class="ghost icon" aria-label="Close" on.click={@is_open = false}>
-          <Icon name={icons.x}/>
-        </button>
-      </header>
+    <Chooser title="Your recurring dreams" on.close={@is_open = false}>
       <p class="aside">
         if dreams.is_looking {
           "Still looking through your nights…"
@@ -46,7 +40,7 @@ pub view DreamList() {
       <div class="dreams choices">
         for dream in dreams.all key dream.id() { <Card dream={dream} on.choose={choose(dream)}/> }
       </div>
-    </dialog.Dialog>
+    </Chooser>
   }
 }
 

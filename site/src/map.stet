@@ -67,7 +67,7 @@ pub view DreamMap() {
         style.height="{@rows * row_height}px"
         style.min-width="{@columns * least_column_width}px"
       >
-        <Lines spots={@spots} columns={@columns} rows={@rows}/>
+        <Branches spots={@spots} columns={@columns} rows={@rows}/>
         <span
           id="moment-{start}"
           class="sign"
@@ -117,7 +117,7 @@ fn across(column: F64, columns: Int) -> F64 { (column + 0.5) * 100.0 / F64(colum
 
 fn down(row: Int) -> Int { row * row_height + row_height / 2 }
 
-view Lines(spots: [Spot], columns: Int, rows: Int) {
+view Branches(spots: [Spot], columns: Int, rows: Int) {
   live path = showing.progress.path()
 
   <svg viewBox="-0.5 -0.5 {columns} {rows}" preserveAspectRatio="none" aria-hidden="true">

@@ -10,20 +10,16 @@ import ./rules/refutation { Refutation }
 import ./showing
 import ./words
 
-const waiting = "This race has moved on from here, so your other moves stay hidden until it's over."
-
 pub view Guessing(id: Int) {
   live progress = showing.progress
 
   <p class="eyebrow">"You jolt awake"</p>
   <h2>"Which step woke you?"</h2>
-  if lessons.current is some(lesson) {
-    <Lines lesson={lesson}/>
-  } else {
+  <ListOr>
     <p class="aside wide-only">
       "The race was yours until one move threw it away. Look back through them."
     </p>
-  }
+  </ListOr>
   <Moves chosen={id}/>
   <p class="reading">
     match @progress.told.get(id) {
@@ -75,20 +71,15 @@ pub view Memory(id: Int) {
       none => "Move {@number} is still a mystery."
     }
   </h2>
-  if lessons.current is some(lesson) {
-    <Lines lesson={lesson}/>
-  } else {
-    <p>{words.recount(@progress.dream, id)}</p>
-  }
-  <p class="aside">
+  <ListOr><p>{words.recount(@progress.dream, id)}</p></ListOr>
+  <Remark>
     match @progress.told.get(id) {
-      _ if lessons.is_waiting => "{waiting}"
       some(:held) => "The race was still yours after it."
       some(_) if showing.is_night => "The race was already lost, so the dream can't resume here."
       some(_) => "The race was already lost."
       none => "You'll learn what it was worth when you finish a race that includes it."
     }
-  </p>
+  </Remark>
   <div class="row">
     // A recurring dream can't be resumed.
     if showing.is_night and @progress.can_resume(@progress.dream.turn(id).parent) {
@@ -96,16 +87,6 @@ pub view Memory(id: Int) {
     }
     <Back/>
   </div>
-}
-
-view Back() {
-  <button class="ghost" on.click={game.stop_recalling()}>
-    match showing.phase {
-      :dreaming => "Back to the race"
-      :guessing | :awake => "Back to the missed step"
-      :morning => if showing.is_night { "Back to the morning" } else { "Back to the lesson" }
-    }
-  </button>
 }
 
 pub view MissedStep(id: Int) {
@@ -118,18 +99,10 @@ pub view MissedStep(id: Int) {
     if @is_latest { {praise(@progress.guesses)} } else { "Looking back" }
   </p>
   <h2>"Move {showing.move_number(id)} is the step that woke you."</h2>
-  if lessons.current is some(lesson) {
-    <Lines lesson={lesson}/>
-  } else {
+  <ListOr>
     <p>{words.tell(@before, @move)}</p>
-    <p class="aside">
-      if lessons.is_waiting {
-        "{waiting}"
-      } else {
-        "Before it, you could force a win. After it, nothing could save you."
-      }
-    </p>
-  }
+    <Remark>"Before it, you could force a win. After it, nothing could save you."</Remark>
+  </ListOr>
   for note in words.side_effects(@before, @move) {
     <p class="note">{note}</p>
   }
@@ -176,6 +149,32 @@ pub view Refuting(id: Int, line: Refutation) {
     }
     <Back/>
   </div>
+}
+
+// The list of a move's choices, if it has one, takes the place of the card's account of it.
+view ListOr(children: view()) {
+  if lessons.current is some(lesson) { <Lines lesson={lesson}/> } else { children() }
+}
+
+// A remark on a move gives way to saying why its list is waiting.
+view Remark(children: view()) {
+  <p class="aside">
+    if lessons.is_waiting {
+      "This race has moved on from here, so your other moves stay hidden until it's over."
+    } else {
+      children()
+    }
+  </p>
+}
+
+view Back() {
+  <button class="ghost" on.click={game.stop_recalling()}>
+    match showing.phase {
+      :dreaming => "Back to the race"
+      :guessing | :awake => "Back to the missed step"
+      :morning => if showing.is_night { "Back to the morning" } else { "Back to the lesson" }
+    }
+  </button>
 }
 
 // Nothing was guessed if the player gave up, or had already found this step.

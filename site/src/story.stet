@@ -18,6 +18,7 @@ import ./words
 pub view Story() {
   <section id="story" class="story panel" aria-label="The story" aria-live="polite" tabindex="-1">
     match showing.subject {
+      // A recurring dream's lesson has a card of its own.
       _ if not showing.is_night and lessons.current is some(lesson) => <Teaching lesson={lesson}/>
       :memory(id) if showing.phase == :guessing => <Guessing id={id}/>
       :memory(id) if showing.progress.told.get(id) == :missed => <MissedStep id={id}/>

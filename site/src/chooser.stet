@@ -1,0 +1,15 @@
+// The dialog in which a night or a recurring dream is chosen.
+import icons { Icon }
+import widgets/dialog
+
+pub view Chooser(title: Str, children: view(), on.close) {
+  <dialog.Dialog class="chooser" aria-label={title} on.close={on.close()}>
+    <header>
+      <h2>{title}</h2>
+      <button class="ghost icon" aria-label="Close" on.click={on.close()}>
+        <Icon name={icons.x}/>
+      </button>
+    </header>
+    children()
+  </dialog.Dialog>
+}
