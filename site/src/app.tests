@@ -1,6 +1,6 @@
 import test_tabs { becomes_true, css, wait }
 import ./helpers/playing { lose, open_game, play, settle }
-import ./helpers/reading { headline, listed_nights, map_moves, stair }
+import ./helpers/reading { before_the_slip, headline, listed_nights, map_moves, stair }
 import ./rules/nights { Night }
 
 with test_tabs
@@ -15,6 +15,27 @@ test "the page opens on the first night's stair" {
     == "Step 4, stone: 2 sleepwalkers and 2 shadows. Step 3, mist: 1 sleepwalker. "
       + "Step 2, stone: 1 shadow. Step 1, mist: empty. The bed: empty."
   expect tab.count(css(".landing")) == 2
+}
+
+test "the example in README.md runs as shown" {
+  tab = open_game()
+  play(tab, [4, 4, 3, 2, 2])
+  expect headline(tab) == "Which step woke you?"
+  for _ in 0..2 { tab.press("right") }
+  for (control, expected) in [
+    ("It was move 3", "Move 3 is the step that woke you."),
+    ("See the refutation", "Now every try loses."),
+    ("Play it out", "The shadows are home first."),
+  ] {
+    tab.click(control)
+    settle()
+    expect headline(tab) == expected
+  }
+
+  tab.click("Resume the dream")
+  expect stair(tab) == before_the_slip
+  play(tab, [2, 3, 1, 1])
+  expect headline(tab) == "You sleep till morning."
 }
 
 test "a click on a step moves from it, and the shadows answer" {
